@@ -29,13 +29,14 @@ pub fn are_all_filled(platforms: [Platform], statues: [Statue]) -> Bool {
 }
 
 pub type Game {
+  pub readonly start: Board,
   pub readonly board: Board,
   pub readonly platforms: List<Platform>,
   pub readonly pulls: List<Side> = [],
 }
 
 pub fn Game.new(take board: Board, take platforms: List<Platform>) -> Game {
-  Game { board, platforms }
+  Game { start: board, board, platforms }
 }
 
 pub fn Game.is_won(self) -> Bool { are_all_filled(@platforms, @board.statues) }
