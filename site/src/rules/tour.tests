@@ -1,0 +1,15 @@
+import ./grid { inland }
+import ./routes
+import ./search
+
+expect plans.size == count
+
+test "every shore is won in par, and in no fewer pulls" {
+  for number in 1..=count {
+    var game = shore(number).game
+    expect search.shortest_route(game.board, game.platforms, par(number) - 1) is none
+    for side in routes.best_route(number) { expect game.pull(side) }
+    expect game.is_won() and game.pulls.size == par(number)
+    expect game.board.statues.all(statue => statue.facing == inland)
+  }
+}
