@@ -1,0 +1,63 @@
+// Draws shapes that are given in the scene's coordinates. Widths and radii are in grid steps.
+import browser
+import math { tau }
+import ./camera { Camera }
+import ./color { Color, Palette }
+import ./space { Vector }
+
+pub data Brush { pen: CanvasRenderingContext2D, camera: Camera, palette: Palette }
+
+// Adds a line through some places to the pen's path.
+pub fn Brush.trace(self, places: [Vector]) {
+  for i, place in places {
+    pixel = @camera.project(place)
+    if i == 0 { @pen.move_to(pixel.x, pixel.y) } else { @pen.line_to(pixel.x, pixel.y) }
+  }
+}
+
+pub fn Brush.fill_path(self, color: Color, opacity: F64 = 1.0) {
+  @pen.fill_style = color.css(opacity: opacity)
+  @pen.fill()
+}
+
+pub fn Brush.stroke_path(self, color: Color, width: F64, opacity: F64 = 1.0) {
+  @pen.stroke_style = color.css(opacity: opacity)
+  @pen.line_width = width * @camera.scale
+  @pen.stroke()
+}
+
+pub fn Brush.fill(self, corners: [Vector], color: Color, opacity: F64 = 1.0) {
+  @pen.begin_path()
+  @trace(corners)
+  @fill_path(color, opacity: opacity)
+}
+
+pub fn Brush.line(self, places: [Vector], color: Color, width: F64, opacity: F64 = 1.0) {
+  @pen.begin_path()
+  @trace(places)
+  @stroke_path(color, width, opacity: opacity)
+}
+
+pub fn Brush.outline(self, corners: [Vector], color: Color, width: F64, opacity: F64 = 1.0) {
+  @pen.begin_path()
+  @trace(corners)
+  @pen.close_path()
+  @stroke_path(color, width, opacity: opacity)
+}
+
+// A circle that lies flat on the ground.
+pub fn Brush.disc(self, center: Vector, radius: F64, color: Color, opacity: F64 = 1.0) {
+  pixel = @camera.project(center)
+  across = radius * @camera.scale
+  @pen.begin_path()
+  @pen.ellipse(pixel.x, pixel.y, across, across * @camera.depth, 0, 0, tau)
+  @fill_path(color, opacity: opacity)
+}
+
+// A circle that faces the viewer.
+pub fn Brush.ball(self, center: Vector, radius: F64, color: Color, opacity: F64 = 1.0) {
+  pixel = @camera.project(center)
+  @pen.begin_path()
+  @pen.arc(pixel.x, pixel.y, radius * @camera.scale, 0, tau)
+  @fill_path(color, opacity: opacity)
+}
