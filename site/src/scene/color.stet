@@ -50,7 +50,7 @@ pub fn palette(daylight: Daylight) -> Palette {
       earth: hex(0xe2c590),
       sunlight: hex(0xfffaea),
       shade: hex(0x7c84a3),
-      toward_sun: Vector { x: 0.62, y: 0.36, z: 0.9 }.unit(),
+      toward_sun: Vector { x: 0.55, y: 0.55, z: 0.9 }.unit(),
     }
     :afternoon => Palette {
       sky: hex(0x3f93d4),
@@ -62,7 +62,7 @@ pub fn palette(daylight: Daylight) -> Palette {
       earth: hex(0xe6bf82),
       sunlight: hex(0xfff5dc),
       shade: hex(0x83809b),
-      toward_sun: Vector { x: -0.5, y: 0.36, z: 1.0 }.unit(),
+      toward_sun: Vector { x: -0.48, y: 0.55, z: 1.0 }.unit(),
     }
     :dusk => Palette {
       sky: hex(0x4b4586),
@@ -74,7 +74,7 @@ pub fn palette(daylight: Daylight) -> Palette {
       earth: hex(0xd4a680),
       sunlight: hex(0xffdcb6),
       shade: hex(0x75699a),
-      toward_sun: Vector { x: -0.9, y: 0.34, z: 0.72 }.unit(),
+      toward_sun: Vector { x: -0.8, y: 0.55, z: 0.72 }.unit(),
     }
   }
 }

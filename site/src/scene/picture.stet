@@ -2,10 +2,13 @@
 import browser
 import ../rules/game { Game, filling }
 import ./brush { Brush }
-import ./color { hex }
 import ./field { Field, draw_platform }
-import ./solid { draw_shadows }
-import ./space { base_of }
+import ./figure { Figure }
+import ./solid { Solid, draw_shadows }
+import ./stance { Stance }
+
+// Something that stands on the ground, and hides what's north of it.
+data Prop { y: F64, solids: List<Solid> }
 
 pub fn paint(brush: Brush, field: Field, game: Game) {
   brush.pen.line_join = :round
@@ -17,7 +20,15 @@ pub fn paint(brush: Brush, field: Field, game: Game) {
     draw_platform(brush, platform, filling(platform, game.board.statues))
   }
 
-  draw_shadows(brush, field.rocks.map(rock => rock.solid))
-  for statue in game.board.statues { brush.fill(base_of(statue), hex(0x9c9184)) }
-  for rock in field.rocks.sorted_by(rock => rock.place.y) { rock.solid.draw(brush) }
+  var props = field.rocks.map(rock => Prop { y: rock.place.y, solids: [rock.solid] })
+  for statue in game.board.statues {
+    stance = Stance(statue)
+    figure = Figure(statue.width, game.platforms.any(platform => platform == statue))
+    props.push(Prop { y: stance.center().y, solids: figure.blocks(stance, brush) })
+  }
+
+  props.sort_by(prop => prop.y)
+  solids = props.flat_map(prop => prop.solids)
+  draw_shadows(brush, solids)
+  for solid in solids { solid.draw(brush) }
 }
