@@ -27,7 +27,7 @@ fn keep_painting(canvas: HTMLCanvasElement) {
     (width, height) = fit_to_screen(canvas, pen)
     camera = Camera.fitting(@field.bounds, width, height, 0.0)
     brush = Brush { pen, camera, palette: color.palette(play.shore.daylight) }
-    picture.paint(brush, @field, play.game)
+    picture.paint(brush, @field, picture.Frame { game: play.game, motion: play.reel.current() })
   }
 }
 

@@ -1,34 +1,83 @@
 // Paints one frame, from the back to the front.
 import browser
+import math { tau }
 import ../rules/game { Game, filling }
+import ../rules/statue { Statue }
 import ./brush { Brush }
+import ./color { white }
 import ./field { Field, draw_platform }
 import ./figure { Figure }
+import ./motion { Motion }
 import ./solid { Solid, draw_shadows }
+import ./space { Vector, around, base_of }
 import ./stance { Stance }
 
-// Something that stands on the ground, and hides what's north of it.
-data Prop { y: F64, solids: List<Solid> }
+// All that changes from one frame to the next.
+pub data Frame { game: Game, motion: Motion? }
 
-pub fn paint(brush: Brush, field: Field, game: Game) {
+// A statue as it's shown. `resting` is where it stands, unless it's on the move.
+data Actor { stance: Stance, resting: Statue? }
+
+fn Frame.actors(self) -> List<Actor> {
+  motion =
+    @motion else return @game.board.statues.map(it => Actor { stance: Stance(it), resting: it })
+  motion.board.statues.map(statue => Actor {
+    stance: motion.stance(statue),
+    resting: if motion.board.outcome(statue, motion.side) == :turns { none } else { statue },
+  })
+}
+
+pub fn paint(brush: Brush, field: Field, frame: Frame) {
   brush.pen.line_join = :round
   brush.pen.line_cap = :round
   brush.pen.fill_style = brush.palette.grass.css()
   brush.pen.fill_rect(0, 0, brush.camera.width, brush.camera.height)
   field.draw_ground(brush)
-  for platform in game.platforms {
-    draw_platform(brush, platform, filling(platform, game.board.statues))
+
+  actors = frame.actors()
+  resting = actors.filter_map(actor => actor.resting)
+  for platform in frame.game.platforms {
+    draw_platform(brush, platform, filling(platform, resting))
   }
 
+  draw_stones(brush, field, frame, actors)
+  if frame.motion is some(motion) { draw_dust(brush, motion) }
+}
+
+// Something that stands on the ground, and hides what's north of it.
+data Prop { y: F64, solids: List<Solid> }
+
+fn draw_stones(brush: Brush, field: Field, frame: Frame, actors: [Actor]) {
   var props = field.rocks.map(rock => Prop { y: rock.place.y, solids: [rock.solid] })
-  for statue in game.board.statues {
-    stance = Stance(statue)
-    figure = Figure(statue.width, game.platforms.any(platform => platform == statue))
-    props.push(Prop { y: stance.center().y, solids: figure.blocks(stance, brush) })
+  for actor in actors {
+    is_home = frame.game.platforms.any(platform => actor.resting == platform)
+    figure = Figure(actor.stance.width, is_home)
+    props.push(Prop { y: actor.stance.center().y, solids: figure.blocks(actor.stance, brush) })
   }
 
   props.sort_by(prop => prop.y)
   solids = props.flat_map(prop => prop.solids)
   draw_shadows(brush, solids)
   for solid in solids { solid.draw(brush) }
+}
+
+// Dust rises round the corners that come down.
+fn draw_dust(brush: Brush, motion: Motion) {
+  age = motion.settling() else return
+  if motion.is_backward { return }
+  for statue in motion.board.statues {
+    if motion.board.outcome(statue, motion.side) != :turns { continue }
+    for i, corner in base_of(statue.pivoted(motion.side)) {
+      if i == Int(motion.side) { continue }
+      for puff in 0..5 {
+        center = corner + around(F64(puff) * tau / 5.0, 0.1 + 0.26 * age) + Vector { z: 0.12 * age }
+        brush.ball(
+          center,
+          0.07 + 0.09 * age,
+          brush.palette.earth.toward(white, 0.6),
+          opacity: 0.7 * (1.0 - age),
+        )
+      }
+    }
+  }
 }
