@@ -54,14 +54,28 @@
 
 .deck {
   display: grid;
-  grid-template-columns: minmax(9rem, 14rem) minmax(0, 44rem) minmax(9rem, 14rem);
+  grid-template:
+    "left message right" minmax(2.9rem, auto)
+    "left tools right" auto
+    / minmax(9rem, 14rem) minmax(0, 46rem) minmax(9rem, 14rem);
   justify-content: space-between;
   align-items: center;
-  gap: 0.5rem 1.25rem;
-  padding: 0.85rem 1.25rem;
+  gap: 0.1rem 1.25rem;
+  padding: 0.7rem 1.25rem;
 }
 
-.deck [role="status"] { margin: 0; text-align: center; text-wrap: balance }
+.deck [role="status"] {
+  grid-area: message;
+  margin: 0;
+  font-size: 1.02rem;
+  line-height: 1.35;
+  text-align: center;
+  text-wrap: balance;
+}
+
+.deck .is-hint { color: var(--gold) }
+.tools { grid-area: tools; display: flex; justify-content: center; gap: 0.25rem }
+.is-advised { outline: 3px solid var(--gold); outline-offset: 2px }
 
 .rope {
   height: 100%;
@@ -75,7 +89,19 @@
   touch-action: manipulation;
 }
 
-.rope.left { --rope: var(--left-rope) }
-.rope.right { --rope: var(--right-rope) }
-.rope:hover { filter: brightness(1.12) }
-.rope:active { box-shadow: inset 0 3px rgb(0 0 0 / 0.25) }
+.rope svg { width: 1.5rem; height: 1.5rem }
+.rope.left { --rope: var(--left-rope); grid-area: left }
+.rope.right { --rope: var(--right-rope); grid-area: right; flex-direction: row-reverse }
+.rope:enabled:hover { filter: brightness(1.12) }
+.rope:enabled:active { box-shadow: inset 0 3px rgb(0 0 0 / 0.25) }
+
+@media (width < 760px) {
+  .deck {
+    grid-template: "message message" minmax(3.9rem, auto) "left right" auto "tools tools" auto / 1fr 1fr;
+    gap: 0.5rem 0.6rem;
+    padding: 0.5rem 0.75rem;
+  }
+
+  .deck [role="status"] { font-size: 0.92rem }
+  .tools button { padding-inline: 0.5rem }
+}

@@ -1,22 +1,51 @@
+import widgets/shortcuts { Command }
+import ./deck { Deck }
 import ./play
 import ./stage { Stage }
 
+type Action = pull_left | pull_right | undo | redo | start_over | hint
+
+const commands: List<Command<Action>> = [
+  Command { id: :pull_left, label: "Pull left", keys: "left" },
+  Command { id: :pull_right, label: "Pull right", keys: "right" },
+  Command { id: :undo, label: "Undo", keys: "z" },
+  Command { id: :redo, label: "Redo", keys: "y" },
+  Command { id: :start_over, label: "Start over", keys: "s" },
+  Command { id: :hint, label: "Hint", keys: "h" },
+]
+
+var listener = shortcuts.Listener()
+
+fn run(action: Action) {
+  match action {
+    :pull_left => play.pull(:left)
+    :pull_right => play.pull(:right)
+    :undo => play.undo()
+    :redo => play.redo()
+    :start_over => play.start_over()
+    :hint => play.ask_for_hint()
+  }
+}
+
 view Page() {
-  <main class="game">
+  <main
+    class="game"
+    on.keydown={if @listener.press(event, commands) is some(action) { run(action) }}
+  >
     <div class="stage">
       <Stage/>
       <header>
         <hgroup><p>"Walking the Statues"</p><h1>{play.shore.name}</h1></hgroup>
-        <p class="score">
-          <strong>{play.game.pulls.size.with_noun("pull", "pulls")}</strong>
-          <span>"par {play.shore.par}"</span>
-        </p>
+        <Score/>
       </header>
     </div>
-    <footer class="deck">
-      <button class="rope left" on.click={play.pull(:left)}>"Pull left"</button>
-      <p role="status">{play.shore.advice}</p>
-      <button class="rope right" on.click={play.pull(:right)}>"Pull right"</button>
-    </footer>
+    <Deck/>
   </main>
+}
+
+view Score() {
+  <p class="score">
+    <strong>{play.game.pulls.size.with_noun("pull", "pulls")}</strong>
+    <span>"par {play.shore.par} · {play.filled_count} of {play.game.platforms.size} home"</span>
+  </p>
 }

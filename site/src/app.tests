@@ -1,11 +1,81 @@
-import test_tabs { css, open_tab }
+import test_tabs { css, open_tab, wait }
+import ./player { message, picture, pull, score }
 
 with test_tabs
 
-test "the page opens on the first shore, and counts pulls" {
+test "the page opens on the first shore, and a pull pivots both statues" {
   tab = open_tab("/")
-  expect tab.texts(css("h1")) == ["First Steps"]
-  expect tab.texts(css(".score > *")) == ["0 pulls", "par 5"]
-  tab.click("Pull left")
-  expect tab.texts(css(".score > *")) == ["1 pull", "par 5"]
+  expect tab.texts(css("h1")) == ["First Steps"] and score(tab) == "0 pulls, par 5 · 0 of 2 home"
+  expect tab.is_disabled("Undo") and tab.is_disabled("Redo") and tab.is_disabled("Start over")
+  pull(tab, "R")
+  expect score(tab) == "1 pull, par 5 · 0 of 2 home"
+  expect picture(tab)
+    == [
+      "The Child faces south, with its left corner at row 3, column 3.",
+      "The Watcher faces south, with its left corner at row 4, column 12.",
+      "A platform for the Child waits, with its left corner at row 3, column 7.",
+      "A platform for the Watcher waits, with its left corner at row 4, column 20.",
+    ].join(" ")
+}
+
+test "undo and redo step through the pulls, and a new pull ends what could be redone" {
+  tab = open_tab("/")
+  pull(tab, "L")
+  after_one = picture(tab)
+  pull(tab, "R")
+  after_two = picture(tab)
+  tab.click("Undo")
+  expect picture(tab) == after_one and score(tab).starts_with("1 pull,")
+  tab.click("Redo")
+  expect picture(tab) == after_two and score(tab).starts_with("2 pulls,")
+  tab.click("Undo")
+  pull(tab, "L")
+  expect tab.is_disabled("Redo")
+}
+
+test "starting over by mistake can be undone" {
+  tab = open_tab("/")
+  start = picture(tab)
+  pull(tab, "LRL")
+  before = picture(tab)
+  tab.press("s")
+  tab.press("s")
+  expect picture(tab) == start and score(tab).starts_with("0 pulls,")
+  tab.press("z")
+  expect picture(tab) == before and score(tab).starts_with("3 pulls,")
+}
+
+test "keys that come faster than the statues move all count, and none after the win" {
+  tab = open_tab("/")
+  for key in ["left", "left", "z", "right", "z", "y", "left", "right", "right", "left", "h"] {
+    tab.press(key)
+  }
+
+  expect score(tab) == "5 pulls, par 5 · 2 of 2 home"
+  expect message(tab) == "Every statue is home, and facing inland."
+  expect tab.is_disabled("Pull left") and tab.is_disabled("Hint")
+}
+
+test "a hint points out the next pull, and goes once that's made" {
+  tab = open_tab("/")
+  tab.click("Hint")
+  expect message(tab) == "Pull left. You can finish in 5 pulls."
+  expect tab.texts(css(".is-advised")) == ["Pull left"]
+  pull(tab, "LRLR")
+  expect tab.count(css(".is-advised")) == 0
+  tab.press("h")
+  expect message(tab) == "Pull right, and you're there."
+}
+
+test "a hint counts down the pulls to undo" {
+  tab = open_tab("/")
+  pull(tab, "LRRR")
+  tab.click("Hint")
+  expect message(tab) == "Undo 2 pulls to get back on a best route."
+  expect tab.texts(css(".is-advised")) == ["Undo"]
+  tab.click("Undo")
+  expect message(tab) == "Undo 1 pull to get back on a best route."
+  tab.click("Undo")
+  tab.click("Hint")
+  expect message(tab) == "Pull left. You can finish in 3 pulls."
 }

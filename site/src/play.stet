@@ -1,11 +1,86 @@
 // The game in progress, and what the player can do to it.
+import extra/undo { History }
+import ./rules/game { Game, filling }
 import ./rules/grid { Side }
+import ./rules/search { Hint }
 import ./rules/tour
 import ./scene/motion { Motion, Reel }
+import ./words
 
 pub var shore = tour.shore(1)
 pub var game = @shore.game
+pub var history = History<Game>.new()
 pub var reel = Reel()
+pub var hint: Hint? = none
+
+// Who the last pull stopped, if that was the last thing that the player did.
+var stops: Text? = none
+
+pub live filled_count = @game.platforms.count(it => filling(it, @game.board.statues) == :filled)
+pub live message = latest_news() else @shore.advice
+
+fn latest_news() -> Text? {
+  if @game.is_won() { return "Every statue is home, and facing inland." }
+  if @hint is some(hint) { return words.hint(hint) }
+  if @game.is_wedged() {
+    return "Wedged! No pull can mend this, so undo or start over."
+  }
+
+  news = [@stops, words.wrong_way(@game)].filter_map(line => line)
+  if news.is_empty() { none } else { news.join(" ") }
+}
+
+fn clear_news() {
+  @hint = none
+  @stops = none
+}
+
+pub fn pull(side: Side) {
+  if @game.is_won() { return }
+  before = @game
+  if @game.pull(side) { @history.record(before) }
+  clear_news()
+  @stops = words.stops(before.board, side)
+  show(Motion { board: before.board, side })
+}
+
+pub fn undo() {
+  (before, advised) = (@game, @hint)
+  if not @history.undo(edit @game) { return }
+  clear_news()
+  if advised is some(:undo(pulls)) and pulls > 1 { @hint = :undo(pulls - 1) }
+  show_change_from(before)
+}
+
+pub fn redo() {
+  before = @game
+  if not @history.redo(edit @game) { return }
+  clear_news()
+  show_change_from(before)
+}
+
+// Starting over is a step like any other, so it can be undone.
+pub fn start_over() {
+  if @game.pulls.is_empty() { return }
+  @history.record(replace(edit @game, @shore.game))
+  @reel = Reel()
+  clear_news()
+}
+
+pub fn ask_for_hint() {
+  if not @game.is_won() { @hint = search.hint(@game, @shore.par) }
+}
+
+// A change of one pull is played, forward or backward. Any other is shown at once.
+fn show_change_from(before: Game) {
+  if @game.pulls.last() is some(side) and @game.pulls == before.pulls + [side] {
+    show(Motion { board: before.board, side })
+  } else if before.pulls.last() is some(side) and before.pulls == @game.pulls + [side] {
+    show(Motion { board: @game.board, side, is_backward: true })
+  } else {
+    @reel = Reel()
+  }
+}
 
 pub fn wants_stillness() -> Bool { Window.matches_media("(prefers-reduced-motion: reduce)") }
 
@@ -22,10 +97,4 @@ task play_reel {
     @reel.advance((now - last_frame) / 1000.0)
     last_frame = now
   }
-}
-
-pub fn pull(side: Side) {
-  if @game.is_won() { return }
-  show(Motion { board: @game.board, side })
-  @game.pull(side)
 }

@@ -6,6 +6,7 @@ import ./scene/camera { Camera }
 import ./scene/color
 import ./scene/field { Field }
 import ./scene/picture
+import ./words
 
 live field = Field(play.shore.game.board.ground)
 
@@ -32,5 +33,9 @@ fn keep_painting(canvas: HTMLCanvasElement) {
 }
 
 pub view Stage() {
-  <canvas role="img" aria-label="The shore" on.mount={await keep_painting(element)}></canvas>
+  <canvas
+    role="img"
+    aria-label={words.picture(play.game)}
+    on.mount={await keep_painting(element)}
+  ></canvas>
 }

@@ -1,0 +1,43 @@
+// The controls under the picture.
+import icons { Icon }
+import ./play
+import ./rules/grid { Side }
+
+pub view Deck() {
+  <footer class="deck">
+    <RopeButton side={:left}/>
+    <p role="status" class.is-hint={play.hint is not none}>{play.message}</p>
+    <div class="tools">
+      <button
+        class="ghost"
+        class.is-advised={play.hint is some(:undo(_))}
+        disabled={not play.history.can_undo()}
+        on.click={play.undo()}
+      >
+        <Icon name={icons.undo_2}/>"Undo"
+      </button>
+      <button class="ghost" disabled={not play.history.can_redo()} on.click={play.redo()}>
+        <Icon name={icons.redo_2}/>"Redo"
+      </button>
+      <button class="ghost" disabled={play.game.pulls.is_empty()} on.click={play.start_over()}>
+        <Icon name={icons.rotate_ccw}/>"Start over"
+      </button>
+      <button class="ghost" disabled={play.game.is_won()} on.click={play.ask_for_hint()}>
+        <Icon name={icons.lightbulb}/>"Hint"
+      </button>
+    </div>
+    <RopeButton side={:right}/>
+  </footer>
+}
+
+view RopeButton(side: Side) {
+  <button
+    class="rope {side.name}"
+    class.is-advised={play.hint is some(:pull(advised, _)) and advised == side}
+    disabled={play.game.is_won()}
+    on.click={play.pull(side)}
+  >
+    <Icon name={if side == :left { icons.chevrons_left } else { icons.chevrons_right }}/>
+    "Pull {side.name}"
+  </button>
+}

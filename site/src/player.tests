@@ -1,0 +1,13 @@
+// What the page tests do and read, as a player would.
+import test_tabs { BrowserTab, css, role, wait }
+import ./rules/routes
+
+// Clicks the ropes that some letters stand for, and waits until the statues are still.
+pub fn pull(tab: BrowserTab, letters: Str) {
+  for side in routes.pulls(letters) { tab.click("Pull {side.name}") }
+  wait(2s)
+}
+
+pub fn score(tab: BrowserTab) -> Text { tab.texts(css(".score > *")).join(", ") }
+pub fn message(tab: BrowserTab) -> Text { tab.texts(css(".deck [role=status]")).join("") }
+pub fn picture(tab: BrowserTab) -> Text { tab.attribute(css("canvas"), "aria-label") else "" }
