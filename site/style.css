@@ -95,7 +95,23 @@
 .rope:enabled:hover { filter: brightness(1.12) }
 .rope:enabled:active { box-shadow: inset 0 3px rgb(0 0 0 / 0.25) }
 
+.stage nav { display: flex; gap: 0.35rem; margin-inline-start: 0.5rem }
+
+.stage nav button {
+  border: 0;
+  background: rgb(20 26 48 / 0.5);
+  color: var(--cream);
+}
+
+.stage nav button:hover { background: rgb(20 26 48 / 0.75) }
+
 @media (width < 760px) {
+  .stage > header { flex-wrap: wrap; gap: 0.3rem 0.5rem; padding-inline: 0.75rem }
+  .stage hgroup { flex: 1 0 100% }
+  .stage h1 { font-size: 1.4rem }
+  .score { margin-inline-end: auto; text-align: start }
+  .score strong { font-size: 1.1rem }
+
   .deck {
     grid-template: "message message" minmax(3.9rem, auto) "left right" auto "tools tools" auto / 1fr 1fr;
     gap: 0.5rem 0.6rem;

@@ -1,6 +1,9 @@
+import icons { Icon }
 import widgets/shortcuts { Command }
 import ./deck { Deck }
 import ./play
+import ./result { Result }
+import ./shores { Shores }
 import ./stage { Stage }
 
 type Action = pull_left | pull_right | undo | redo | start_over | hint
@@ -28,6 +31,8 @@ fn run(action: Action) {
 }
 
 view Page() {
+  var is_choosing_shore = false
+
   <main
     class="game"
     on.keydown={if @listener.press(event, commands) is some(action) { run(action) }}
@@ -35,11 +40,18 @@ view Page() {
     <div class="stage">
       <Stage/>
       <header>
-        <hgroup><p>"Walking the Statues"</p><h1>{play.shore.name}</h1></hgroup>
+        <hgroup><p>"Walking the Statues"</p><h1>"{play.number}. {play.shore.name}"</h1></hgroup>
         <Score/>
+        <nav>
+          <button on.click={@is_choosing_shore = true}><Icon name={icons.map}/>"Shores"</button>
+        </nav>
       </header>
+      if play.game.is_won() and not play.reel.is_playing() {
+        <Result on.browse={@is_choosing_shore = true}/>
+      }
     </div>
     <Deck/>
+    if @is_choosing_shore { <Shores on.close={@is_choosing_shore = false}/> }
   </main>
 }
 

@@ -5,7 +5,7 @@ with test_tabs
 
 test "the page opens on the first shore, and a pull pivots both statues" {
   tab = open_tab("/")
-  expect tab.texts(css("h1")) == ["First Steps"] and score(tab) == "0 pulls, par 5 · 0 of 2 home"
+  expect tab.texts(css("h1")) == ["1. First Steps"] and score(tab) == "0 pulls, par 5 · 0 of 2 home"
   expect tab.is_disabled("Undo") and tab.is_disabled("Redo") and tab.is_disabled("Start over")
   pull(tab, "R")
   expect score(tab) == "1 pull, par 5 · 0 of 2 home"

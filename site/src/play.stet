@@ -1,13 +1,20 @@
 // The game in progress, and what the player can do to it.
+import router
+import storage
 import extra/undo { History }
 import ./rules/game { Game, filling }
 import ./rules/grid { Side }
+import ./rules/progress { Progress }
 import ./rules/search { Hint }
 import ./rules/tour
 import ./scene/motion { Motion, Reel }
 import ./words
 
-pub var shore = tour.shore(1)
+live saved = storage.slot("progress", Progress {})
+pub live progress = @saved.value
+
+pub var number = number_in_address() else @progress.next_shore()
+pub live shore = tour.shore(@number)
 pub var game = @shore.game
 pub var history = History<Game>.new()
 pub var reel = Reel()
@@ -35,6 +42,23 @@ fn clear_news() {
   @stops = none
 }
 
+fn number_in_address() -> tour.Number? { tour.Number.of(try router.query("shore")?.to_int()) }
+
+// The address names the shore, so that it can be reloaded or sent to a friend.
+pub fn go_to(shore_number: tour.Number) {
+  @number = shore_number
+  @game = @shore.game
+  @history.clear()
+  @reel = Reel()
+  clear_news()
+  router.replace("?shore={shore_number}")
+}
+
+fn record_win() {
+  (won, pulls) = (@number, @game.pulls.size)
+  @saved.change(it => it.record(won, pulls))
+}
+
 pub fn pull(side: Side) {
   if @game.is_won() { return }
   before = @game
@@ -42,6 +66,7 @@ pub fn pull(side: Side) {
   clear_news()
   @stops = words.stops(before.board, side)
   show(Motion { board: before.board, side })
+  if @game.is_won() { record_win() }
 }
 
 pub fn undo() {

@@ -1,0 +1,33 @@
+// The card that comes up once every statue is home.
+import ./play
+import ./rules/progress
+import ./rules/tour
+import ./stars { Stars }
+
+pub view Result(on.browse) {
+  live pulls = play.game.pulls.size
+  live excess = @pulls - play.shore.par
+
+  <section class="result" aria-label="Result">
+    <div>
+      <h2><Stars count={progress.stars(@pulls, play.shore.par)}/>"Their eyes open"</h2>
+      <p>
+        if @excess == 0 {
+          "Home in {@pulls} pulls. It can't be done in fewer."
+        } else {
+          "Home in {@pulls} pulls. It can be done in {play.shore.par}."
+        }
+      </p>
+    </div>
+    <div class="row">
+      if @excess > 0 {
+        <button on.click={play.start_over()}>"Try for par"</button>
+      }
+      if tour.Number.of(play.number + 1) is some(next) {
+        <button class="primary" autofocus on.click={play.go_to(next)}>"Next shore"</button>
+      } else {
+        <button class="primary" autofocus on.click={on.browse()}>"See all shores"</button>
+      }
+    </div>
+  </section>
+}

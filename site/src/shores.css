@@ -1,0 +1,38 @@
+.shores { width: min(50rem, 100vw - 1.5rem); max-width: none }
+
+header { display: flex; align-items: center; gap: 1rem }
+header h2 { margin: 0 auto 0 0; font-size: 1.5rem }
+header p { margin: 0; color: var(--gold) }
+
+ol {
+  display: grid;
+  grid-template-columns: repeat(4, minmax(0, 1fr));
+  gap: 0.6rem;
+  padding: 0;
+  list-style: none;
+}
+
+li { display: grid; margin: 0 }
+
+.tile {
+  display: grid;
+  gap: 0.2rem;
+  padding: 0.5rem 0.75rem 0.65rem;
+  border-radius: var(--radius);
+  background: linear-gradient(var(--sky), var(--haze) 2.3rem, var(--sea) 2.3rem, #1d2c3a 4.6rem);
+  color: white;
+  text-align: start;
+}
+
+.morning { --sky: #6fb3dd; --haze: #fdeccd; --sea: #2f86b0 }
+.afternoon { --sky: #3f93d4; --haze: #cfeaf2; --sea: #1667a3 }
+.dusk { --sky: #8a6596; --haze: #ffad70; --sea: #54508c }
+
+.tile:hover { filter: brightness(1.15) }
+.tile[aria-current] { box-shadow: 0 0 0 3px var(--gold) }
+.tile .number { margin-bottom: 0.6rem; color: var(--basalt); font: 700 1.5rem/1.2 var(--font-heading); text-align: start }
+.tile small { display: flex; flex-wrap: wrap; align-items: center; gap: 0 0.4rem; color: inherit }
+
+@media (width < 760px) {
+  ol { grid-template-columns: repeat(2, minmax(0, 1fr)) }
+}

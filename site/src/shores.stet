@@ -1,0 +1,50 @@
+// The list of shores, with the stars that have been earned on each.
+import icons { Icon }
+import widgets/dialog { Dialog }
+import ./play
+import ./rules/tour
+import ./stars { Stars }
+
+pub view Shores(on.close) {
+  <Dialog class="shores" aria-label="Shores" on.close={on.close()}>
+    <header>
+      <h2>"Shores"</h2>
+      <p>"{play.progress.total_stars()} of {3 * tour.count} stars"</p>
+      <button class="ghost icon" aria-label="Close" on.click={on.close()}>
+        <Icon name={icons.x}/>
+      </button>
+    </header>
+    <ol>
+      for number in 1..=tour.count {
+        <li>
+          <Tile
+            number={number}
+            on.choose={
+              if number != play.number or play.game.is_won() { play.go_to(number) }
+              on.close()
+            }
+          />
+        </li>
+      }
+    </ol>
+  </Dialog>
+}
+
+view Tile(number: tour.Number, on.choose) {
+  live shore = tour.shore(number)
+
+  <button
+    class="plain tile {@shore.daylight.name}"
+    aria-current={if number == play.number { "true" } else { none }}
+    autofocus={number == play.number}
+    on.click={on.choose()}
+  >
+    <span class="number">"{number}"</span>
+    <strong>{@shore.name}</strong>
+    <small>
+      <Stars count={play.progress.stars_on(number)}/>
+      if play.progress.best(number) is some(best) { "best {best}, " }
+      "par {@shore.par}"
+    </small>
+  </button>
+}

@@ -1,0 +1,91 @@
+import test_tabs { css, open_tab, role, wait }
+import ./player { message, pull, score }
+import ./rules/routes
+
+with test_tabs
+
+test "the whole tour can be played from end to end, for every star" {
+  tab = open_tab("/")
+  tab.set_frame_rate(4)
+  for number in 1..=tour.count {
+    expect tab.texts(css("h1")) == ["{number}. {tour.name(number)}"]
+    for side in routes.best_route(number) { tab.press(side.name) }
+    wait(6s)
+    expect tab.texts(css(".result p"))
+      == ["Home in {tour.par(number)} pulls. It can't be done in fewer."]
+    tab.press("enter")
+  }
+
+  expect tab.is_visible("36 of 36 stars")
+}
+
+test "the result waits for the last statue to land, and goes if the win is undone" {
+  tab = open_tab("/")
+  pull(tab, "LRLR")
+  tab.click("Pull right")
+  expect not tab.is_visible("Next shore")
+  wait(1s)
+  expect tab.is_visible("Next shore") and not tab.is_visible("Try for par")
+  tab.click("Undo")
+  expect not tab.is_visible("Next shore") and score(tab) == "4 pulls, par 5 · 0 of 2 home"
+}
+
+test "someone who asks for less motion isn't kept waiting" {
+  tab = open_tab("/")
+  tab.set_reduced_motion(true)
+  for side in routes.best_route(1) { tab.press(side.name) }
+  expect tab.is_visible("Next shore")
+}
+
+test "a longer win earns fewer stars, and the best is kept through a reload" {
+  tab = open_tab("/?shore=1")
+  pull(tab, "LRRRRRRRLRR")
+  expect tab.texts(css(".result p")) == ["Home in 11 pulls. It can be done in 5."]
+  expect tab.attribute(css(".result .stars"), "aria-label") == "2 of 3 stars"
+  expect tab.count(css(".result .is-earned")) == 2
+  tab.click("Try for par")
+  pull(tab, "LRLRR")
+  tab.click("Start over")
+  pull(tab, "LRRRRRRRLRR")
+  tab.reload()
+  tab.click("Shores")
+  expect tab.texts(css(".tile small"))[..2] == ["best 5, par 5", "par 5"]
+  expect tab.is_visible("3 of 36 stars")
+}
+
+test "a later visit goes on from the first shore that isn't won" {
+  pull(open_tab("/"), "LRLRR")
+  expect open_tab("/").texts(css("h1")) == ["2. About Face"]
+}
+
+test "choosing a shore starts it afresh, even in the middle of a pull" {
+  tab = open_tab("/")
+  tab.click("Pull left")
+  tab.click("Shores")
+  tab.press("right")
+  expect score(tab).starts_with("1 pull,")
+  tab.click(css(".tile strong", text: "Elbow Room"))
+  expect tab.address().ends_with("?shore=4") and tab.is_disabled("Undo")
+  pull(tab, "L")
+  expect message(tab)
+    == "Two statues would have collided, and stayed still. That pull isn't counted."
+  expect score(tab) == "0 pulls, par 7 · 0 of 2 home" and tab.is_disabled("Undo")
+}
+
+test "choosing the shore that's being played loses no pulls" {
+  tab = open_tab("/")
+  pull(tab, "LR")
+  tab.click("Shores")
+  tab.click(css(".tile strong", text: "First Steps"))
+  expect tab.count(role(:dialog)) == 0 and score(tab).starts_with("2 pulls,")
+}
+
+test "an address or a save that makes no sense leads to the first shore" {
+  for address in ["/?shore=0", "/?shore=13", "/?shore=two"] {
+    tab = open_tab(address)
+    tab.store(:local, "progress", "[")
+    tab.reload()
+    expect tab.texts(css("h1")) == ["1. First Steps"]
+    tab.close()
+  }
+}
