@@ -24,7 +24,8 @@
 }
 
 .stage { position: relative }
-.stage canvas { position: absolute; width: 100%; height: 100% }
+.picture, .picture canvas { position: absolute; width: 100%; height: 100%; touch-action: manipulation }
+.picture.is-over-mark { cursor: pointer }
 
 .stage > header {
   position: absolute;
@@ -104,6 +105,7 @@
 }
 
 .stage nav button:hover { background: rgb(20 26 48 / 0.75) }
+.stage nav [aria-pressed="true"] { color: var(--gold) }
 
 @media (width < 760px) {
   .stage > header { flex-wrap: wrap; gap: 0.3rem 0.5rem; padding-inline: 0.75rem }

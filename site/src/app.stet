@@ -1,12 +1,13 @@
 import icons { Icon }
 import widgets/shortcuts { Command }
+import widgets/tooltips { Tooltips }
 import ./deck { Deck }
 import ./play
 import ./result { Result }
 import ./shores { Shores }
 import ./stage { Stage }
 
-type Action = pull_left | pull_right | undo | redo | start_over | hint
+type Action = pull_left | pull_right | undo | redo | start_over | hint | switch_view
 
 const commands: List<Command<Action>> = [
   Command { id: :pull_left, label: "Pull left", keys: "left" },
@@ -15,6 +16,7 @@ const commands: List<Command<Action>> = [
   Command { id: :redo, label: "Redo", keys: "y" },
   Command { id: :start_over, label: "Start over", keys: "s" },
   Command { id: :hint, label: "Hint", keys: "h" },
+  Command { id: :switch_view, label: "View from above", keys: "v" },
 ]
 
 var listener = shortcuts.Listener()
@@ -27,6 +29,7 @@ fn run(action: Action) {
     :redo => play.redo()
     :start_over => play.start_over()
     :hint => play.ask_for_hint()
+    :switch_view => stage.switch_view()
   }
 }
 
@@ -43,6 +46,15 @@ view Page() {
         <hgroup><p>"Walking the Statues"</p><h1>"{play.number}. {play.shore.name}"</h1></hgroup>
         <Score/>
         <nav>
+          <button
+            class="icon"
+            aria-label="View from above"
+            data-tip="View from above"
+            aria-pressed={stage.is_overhead}
+            on.click={stage.switch_view()}
+          >
+            <Icon name={icons.bird}/>
+          </button>
           <button on.click={@is_choosing_shore = true}><Icon name={icons.map}/>"Shores"</button>
         </nav>
       </header>
@@ -52,6 +64,7 @@ view Page() {
     </div>
     <Deck/>
     if @is_choosing_shore { <Shores on.close={@is_choosing_shore = false}/> }
+    <Tooltips/>
   </main>
 }
 

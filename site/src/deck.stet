@@ -3,6 +3,9 @@ import icons { Icon }
 import ./play
 import ./rules/grid { Side }
 
+// The rope whose button the pointer is over.
+pub var hovered_rope: Side? = none
+
 pub view Deck() {
   <footer class="deck">
     <RopeButton side={:left}/>
@@ -33,9 +36,11 @@ pub view Deck() {
 view RopeButton(side: Side) {
   <button
     class="rope {side.name}"
-    class.is-advised={play.hint is some(:pull(advised, _)) and advised == side}
+    class.is-advised={play.advised_rope == side}
     disabled={play.game.is_won()}
     on.click={play.pull(side)}
+    on.pointerenter={@hovered_rope = side}
+    on.pointerleave={@hovered_rope = none}
   >
     <Icon name={if side == :left { icons.chevrons_left } else { icons.chevrons_right }}/>
     "Pull {side.name}"

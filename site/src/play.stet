@@ -24,6 +24,7 @@ pub var hint: Hint? = none
 var stops: Text? = none
 
 pub live filled_count = @game.platforms.count(it => filling(it, @game.board.statues) == :filled)
+pub live advised_rope: Side? = if @hint is some(:pull(side, _)) { side } else { none }
 pub live message = latest_news() else @shore.advice
 
 fn latest_news() -> Text? {

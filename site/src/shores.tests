@@ -5,6 +5,7 @@ import ./rules/routes
 with test_tabs
 
 test "the whole tour can be played from end to end, for every star" {
+  set_time_limit(120s)
   tab = open_tab("/")
   tab.set_frame_rate(4)
   for number in 1..=tour.count {

@@ -61,3 +61,19 @@ pub fn Brush.ball(self, center: Vector, radius: F64, color: Color, opacity: F64 
   @pen.arc(pixel.x, pixel.y, radius * @camera.scale, 0, tau)
   @fill_path(color, opacity: opacity)
 }
+
+// Any lines that `draw` makes are dashed.
+pub fn Brush.dashed(self, length: F64, draw: fn()) {
+  @pen.set_line_dash([length * @camera.scale])
+  draw()
+  @pen.set_line_dash(List<F64>())
+}
+
+pub fn Brush.label(self, text: Str, center: Vector, size: F64, color: Color) {
+  pixel = @camera.project(center)
+  @pen.font = "bold {(size * @camera.scale).to_fixed(1)}px system-ui, sans-serif"
+  @pen.text_align = :center
+  @pen.text_baseline = :middle
+  @pen.fill_style = color.css()
+  @pen.fill_text(text, pixel.x, pixel.y)
+}

@@ -2,18 +2,20 @@
 import browser
 import math { tau }
 import ../rules/game { Game, filling }
+import ../rules/grid { Side }
 import ../rules/statue { Statue }
 import ./brush { Brush }
 import ./color { white }
 import ./field { Field, draw_platform }
 import ./figure { Figure }
 import ./motion { Motion }
+import ./preview
 import ./solid { Solid, draw_shadows }
 import ./space { Vector, around, base_of }
 import ./stance { Stance }
 
-// All that changes from one frame to the next.
-pub data Frame { game: Game, motion: Motion? }
+// All that changes from one frame to the next. `focus` is the rope that the player is considering.
+pub data Frame { game: Game, motion: Motion?, focus: Side? }
 
 // A statue as it's shown. `resting` is where it stands, unless it's on the move.
 data Actor { stance: Stance, resting: Statue? }
@@ -40,8 +42,29 @@ pub fn paint(brush: Brush, field: Field, frame: Frame) {
     draw_platform(brush, platform, filling(platform, resting))
   }
 
+  draw_marks_on_ground(brush, frame)
   draw_stones(brush, field, frame, actors)
-  if frame.motion is some(motion) { draw_dust(brush, motion) }
+  draw_marks_in_air(brush, frame)
+}
+
+fn draw_marks_on_ground(brush: Brush, frame: Frame) {
+  if frame.motion is some(motion) {
+    for statue in motion.board.statues {
+      preview.draw_swing(brush, statue, motion.side, opacity: 0.7 * motion.effort())
+    }
+  } else if not frame.game.is_won() {
+    preview.draw_landings(brush, frame.game.board, frame.focus)
+  }
+}
+
+fn draw_marks_in_air(brush: Brush, frame: Frame) {
+  if frame.motion is some(motion) {
+    if motion.is_backward { return }
+    draw_dust(brush, motion)
+    preview.draw_obstacles(brush, motion.board, motion.side)
+  } else if not frame.game.is_won() {
+    for side in Side.all { preview.draw_obstacles(brush, frame.game.board, side) }
+  }
 }
 
 // Something that stands on the ground, and hides what's north of it.
@@ -64,7 +87,6 @@ fn draw_stones(brush: Brush, field: Field, frame: Frame, actors: [Actor]) {
 // Dust rises round the corners that come down.
 fn draw_dust(brush: Brush, motion: Motion) {
   age = motion.settling() else return
-  if motion.is_backward { return }
   for statue in motion.board.statues {
     if motion.board.outcome(statue, motion.side) != :turns { continue }
     for i, corner in base_of(statue.pivoted(motion.side)) {

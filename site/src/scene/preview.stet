@@ -1,0 +1,89 @@
+// Marks on the ground that show what each rope would do.
+import ../rules/board { Board }
+import ../rules/grid { Side }
+import ../rules/statue { Statue }
+import ./brush { Brush }
+import ./color { of_rope, white }
+import ./space { Vector, base_of, middle, place_of }
+import ./stance { Stance, own_corner }
+
+// The rope whose mark is at some place on the ground. Where marks overlap, the nearer middle wins.
+pub fn rope_at(board: Board, place: Vector) -> Side? {
+  var hits = List<(F64, Side)>()
+  for statue in board.statues {
+    for side in Side.all {
+      corners = base_of(statue.pivoted(side))
+      if is_inside(place, corners) { hits.push(((middle(corners) - place).length(), side)) }
+    }
+  }
+
+  hits.min_by(((distance, _)) => distance).map(((_, side)) => side)
+}
+
+fn is_inside(place: Vector, corners: [Vector]) -> Bool {
+  [0, 1, 2].all(i => (corners[(i + 1) % 3] - corners[i]).cross(place - corners[i]).z <= 0.0)
+}
+
+// Shows where each statue would land. The rope in `focus` shows its whole swing too.
+pub fn draw_landings(brush: Brush, board: Board, focus: Side?) {
+  for side in Side.all {
+    for statue in board.statues {
+      if focus == side { draw_swing(brush, statue, side) }
+      draw_landing(brush, statue.pivoted(side), side, board.outcome(statue, side) == :turns)
+    }
+  }
+}
+
+// The ground that a base passes over is a third of a disc about its pivot.
+pub fn draw_swing(brush: Brush, statue: Statue, side: Side, opacity: F64 = 1.0) {
+  trailing = own_corner(statue.width, if side == :left { :right } else { :left })
+  arc = List.filled_by(17, i => Stance(statue, side: side, turn: F64(i) / 8.0).place(trailing))
+  fan = [place_of(statue.corner(side))] + arc
+  brush.fill(fan, of_rope(side), opacity: 0.26 * opacity)
+  brush.outline(fan, of_rope(side), 0.035, opacity: opacity)
+}
+
+fn draw_landing(brush: Brush, landed: Statue, side: Side, is_clear: Bool) {
+  center = middle(base_of(landed))
+  corners = base_of(landed).map(corner => corner + (center - corner).unit() * 0.1)
+  color = of_rope(side)
+  if not is_clear {
+    brush.dashed(0.09, () => brush.outline(corners, color, 0.025, opacity: 0.6))
+    return
+  }
+
+  brush.fill(corners, color, opacity: 0.2)
+  brush.outline(corners, color, 0.03, opacity: 0.85)
+
+  // A solid tip shows the way that it would face.
+  toe = corners[2]
+  tip = 0.16 + 0.08 * F64(landed.width)
+  brush.fill(
+    [toe, toe + (corners[0] - toe).unit() * tip, toe + (corners[1] - toe).unit() * tip],
+    color,
+  )
+  brush.label(if side == :left { "L" } else { "R" }, center, 0.2 + 0.08 * F64(landed.width), color)
+}
+
+// Puts a cross on the first thing that each stopped statue would meet.
+pub fn draw_obstacles(brush: Brush, board: Board, side: Side) {
+  for statue in board.statues {
+    rocks = board.rocks_met(statue, side)
+    met = if rocks.is_empty() { board.crossings(statue, side) } else { rocks }
+    toe = place_of(statue.toe())
+    nearest =
+      met.map(point => place_of(point)).min_by(place => (place - toe).length()) else continue
+
+    // The two ropes' crosses sit side by side, in case one rock stops both.
+    draw_cross(brush, nearest + Vector { x: if side == :left { -0.1 } else { 0.1 }, z: 0.2 }, side)
+  }
+}
+
+fn draw_cross(brush: Brush, center: Vector, side: Side) {
+  brush.ball(center, 0.17, white)
+  brush.ball(center, 0.14, of_rope(side))
+  for slant in [-0.055, 0.055] {
+    arm = Vector { x: 0.055, y: slant / brush.camera.depth }
+    brush.line([center - arm, center + arm], white, 0.04)
+  }
+}

@@ -1,0 +1,91 @@
+// These read the canvas back. The places in them are worked out by hand from the shores' maps.
+import test_tabs { BrowserTab, TestColor, css, open_tab, wait }
+import ./player { pull, score }
+import ./rules/tour
+
+with test_tabs
+
+data Viewer { tab: BrowserTab, camera: Camera }
+
+fn open_shore(number: tour.Number, is_overhead: Bool) -> Viewer {
+  tab = open_tab("/?shore={number}")
+  tab.resize(1000, 700)
+  tab.set_frame_rate(10)
+  if is_overhead { tab.click("View from above") }
+  wait(700ms)
+  box = tab.bounding_box(css("canvas"))
+  bounds = Field(tour.shore(number).game.board.ground).bounds
+  Viewer {
+    tab,
+    camera: Camera.fitting(bounds, box.width, box.height, if is_overhead { 1.0 } else { 0.0 }),
+  }
+}
+
+// The column and the row are those of a character in the map, counting from 0.
+fn Viewer.pixel(self, column: F64, row: F64, z: F64 = 0.0) -> Pixel {
+  @camera.project(Vector { x: column / 2.0, y: row * 0.866, z })
+}
+
+fn Viewer.color(self, column: F64, row: F64, z: F64 = 0.0) -> TestColor {
+  pixel = @pixel(column, row, z: z)
+  @tab.color_at(css("canvas"), pixel.x, pixel.y)
+}
+
+// Which rope's color shows at about the height of a peg or a cross, if either does.
+fn Viewer.rope_color(self, column: F64, row: F64, z: F64 = 0.15) -> Side? {
+  TestColor { r, g, b, .. } = @color(column, row, z: z)
+  if r > 2 * g and r > 3 * b { :left } else if b > 3 * r and b > g { :right } else { none }
+}
+
+fn Viewer.click(self, column: F64, row: F64) {
+  pixel = @pixel(column, row)
+  @tab.point_at(css("canvas"), pixel.x, pixel.y)
+  @tab.pointer_down()
+  @tab.pointer_up()
+}
+
+test "the pivot's peg stays on its grid point all through a pull, and the other peg strides" {
+  view = open_shore(1, true)
+  expect view.rope_color(9.0, 1.0) == Side.left and view.rope_color(7.0, 3.0) == Side.right
+  view.tab.click("Pull right")
+  for _ in 0..8 {
+    wait(100ms)
+    expect view.rope_color(7.0, 3.0) == Side.right
+  }
+
+  expect view.rope_color(11.0, 3.0) == Side.left and view.rope_color(9.0, 1.0) is none
+  view.tab.click("Undo")
+  wait(1s)
+  expect view.rope_color(9.0, 1.0) == Side.left
+}
+
+test "rocks, open ground and platforms are drawn where the map has them" {
+  view = open_shore(5, true)
+
+  // This is beside its cross.
+  expect view.color(4.0, 4.0).r < 150 and view.color(9.35, 5.0).r < 150
+  expect view.color(8.0, 0.0).r > 170 and view.color(5.0, 5.0).r > 170
+  expect view.color(1.0, 2.3).b > 200 and view.color(7.0, 0.4).b < 160
+}
+
+test "a platform's curb turns gold once it's filled" {
+  view = open_shore(1, false)
+  expect view.color(18.1, 4.05).r < 120
+  pull(view.tab, "LRLRR")
+  expect view.color(18.1, 4.05) == TestColor { r: 255, g: 211, b: 77, a: 255 }
+}
+
+test "a cross in the rope's color marks the rock that a pull would meet" {
+  view = open_shore(5, true)
+  expect view.rope_color(8.6, 5.0) == Side.left and view.rope_color(3.6, 4.0) is none
+}
+
+test "pressing a landing mark makes its pull, once, and pressing bare ground does nothing" {
+  view = open_shore(1, false)
+  view.click(16.0, 1.0)
+  expect score(view.tab).starts_with("0 pulls,")
+  view.click(9.0, 3.7)
+  view.click(9.0, 3.7)
+  wait(1s)
+  expect score(view.tab).starts_with("1 pull,") and view.rope_color(11.0, 3.0) == Side.left
+}
