@@ -9,6 +9,7 @@
   --basalt: #241d1a;
   --cream: #fbf3e2;
   --gold: #ffd34d;
+  --scrim: rgb(16 36 78 / 0.72);
 
   /* scene/color.stet draws the ropes in these colors too. */
   --left-rope: #d2401c;
@@ -33,8 +34,9 @@
   display: flex;
   align-items: center;
   gap: 0.75rem;
-  padding: 0.6rem 1.25rem 1.5rem;
-  background: linear-gradient(rgb(20 30 60 / 0.55), transparent);
+  padding: 0.6rem 1.25rem 2rem;
+  background: radial-gradient(28rem 5.5rem at 0 0, var(--scrim), transparent),
+    radial-gradient(34rem 5.5rem at 100% 0, var(--scrim), transparent);
   text-shadow: 0 1px 3px rgb(10 20 40 / 0.6);
 }
 

@@ -70,11 +70,9 @@ fn keep_painting(canvas: HTMLCanvasElement) {
       palette: color.palette(play.shore.daylight),
     }
 
-    picture.paint(brush, @field, Frame {
-      game: play.game,
-      motion: play.reel.current(),
-      focus: @focus,
-    })
+    seconds = if play.wants_stillness() { 0.0 } else { last_frame / 1000.0 }
+    frame = Frame { game: play.game, motion: play.reel.current(), focus: @focus, seconds }
+    picture.paint(brush, @field, frame)
 
     now = await Window.next_frame()
     swing_view((now - last_frame) / 1000.0)

@@ -20,7 +20,7 @@ pub fn Camera.fitting(ground: Bounds, width: F64, height: F64, overhead: F64) ->
   depth = mix(if is_tall { 0.9 } else { 0.7 }, 1.0, overhead)
   rise = mix(0.88, 0.12, overhead)
   beside = if is_tall { 1.1 } else { 2.4 }
-  above = mix(2.3, 1.1, overhead)
+  above = mix(3.0, 1.2, overhead)
   below = if is_tall { 2.4 } else { 1.35 }
 
   room = max(height - header_height, 1.0)

@@ -79,7 +79,7 @@ fn rock_at(point: Point, size: F64) -> Rock {
 
 pub fn Field.draw_ground(self, brush: Brush) {
   earth = brush.palette.earth
-  brush.outline(@outline, earth, 1.25, opacity: 0.35)
+  brush.outline(@outline, earth, 1.05, opacity: 0.35)
   brush.outline(@outline, earth, 0.7)
   brush.fill_path(earth)
 

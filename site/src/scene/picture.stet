@@ -8,14 +8,16 @@ import ./brush { Brush }
 import ./color { white }
 import ./field { Field, draw_platform }
 import ./figure { Figure }
+import ./headland
 import ./motion { Motion }
 import ./preview
+import ./seascape
 import ./solid { Solid, draw_shadows }
 import ./space { Vector, around, base_of }
 import ./stance { Stance }
 
 // All that changes from one frame to the next. `focus` is the rope that the player is considering.
-pub data Frame { game: Game, motion: Motion?, focus: Side? }
+pub data Frame { game: Game, motion: Motion?, focus: Side?, seconds: F64 }
 
 // A statue as it's shown. `resting` is where it stands, unless it's on the move.
 data Actor { stance: Stance, resting: Statue? }
@@ -32,9 +34,10 @@ fn Frame.actors(self) -> List<Actor> {
 pub fn paint(brush: Brush, field: Field, frame: Frame) {
   brush.pen.line_join = :round
   brush.pen.line_cap = :round
-  brush.pen.fill_style = brush.palette.grass.css()
-  brush.pen.fill_rect(0, 0, brush.camera.width, brush.camera.height)
+  seascape.draw(brush, field.bounds, frame.seconds)
+  headland.draw(brush, field.bounds, frame.seconds)
   field.draw_ground(brush)
+  headland.draw_palms(brush, field.bounds, frame.seconds)
 
   actors = frame.actors()
   resting = actors.filter_map(actor => actor.resting)
