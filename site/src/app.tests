@@ -1,10 +1,10 @@
-import test_tabs { css, open_tab, wait }
-import ./player { message, picture, pull, score }
+import test_tabs { css, wait }
+import ./player { message, open, picture, pull, score }
 
 with test_tabs
 
 test "the page opens on the first shore, and a pull pivots both statues" {
-  tab = open_tab("/")
+  tab = open("/")
   expect tab.texts(css("h1")) == ["1. First Steps"] and score(tab) == "0 pulls, par 5 · 0 of 2 home"
   expect tab.is_disabled("Undo") and tab.is_disabled("Redo") and tab.is_disabled("Start over")
   pull(tab, "R")
@@ -19,7 +19,7 @@ test "the page opens on the first shore, and a pull pivots both statues" {
 }
 
 test "undo and redo step through the pulls, and a new pull ends what could be redone" {
-  tab = open_tab("/")
+  tab = open("/")
   pull(tab, "L")
   after_one = picture(tab)
   pull(tab, "R")
@@ -34,7 +34,7 @@ test "undo and redo step through the pulls, and a new pull ends what could be re
 }
 
 test "starting over by mistake can be undone" {
-  tab = open_tab("/")
+  tab = open("/")
   start = picture(tab)
   pull(tab, "LRL")
   before = picture(tab)
@@ -46,7 +46,7 @@ test "starting over by mistake can be undone" {
 }
 
 test "keys that come faster than the statues move all count, and none after the win" {
-  tab = open_tab("/")
+  tab = open("/")
   for key in ["left", "left", "z", "right", "z", "y", "left", "right", "right", "left", "h"] {
     tab.press(key)
   }
@@ -57,7 +57,7 @@ test "keys that come faster than the statues move all count, and none after the 
 }
 
 test "a hint points out the next pull, and goes once that's made" {
-  tab = open_tab("/")
+  tab = open("/")
   tab.click("Hint")
   expect message(tab) == "Pull left. You can finish in 5 pulls."
   expect tab.texts(css(".is-advised")) == ["Pull left"]
@@ -68,7 +68,7 @@ test "a hint points out the next pull, and goes once that's made" {
 }
 
 test "a hint counts down the pulls to undo" {
-  tab = open_tab("/")
+  tab = open("/")
   pull(tab, "LRRR")
   tab.click("Hint")
   expect message(tab) == "Undo 2 pulls to get back on a best route."

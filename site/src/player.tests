@@ -1,11 +1,18 @@
 // What the page tests do and read, as a player would.
-import test_tabs { BrowserTab, css, role, wait }
+import test_tabs { BrowserTab, css, open_tab, wait }
 import ./rules/routes
+
+// Every frame is painted, so the tests get by with few.
+pub fn open(address: Str) -> BrowserTab {
+  tab = open_tab(address)
+  tab.set_frame_rate(4)
+  tab
+}
 
 // Clicks the ropes that some letters stand for, and waits until the statues are still.
 pub fn pull(tab: BrowserTab, letters: Str) {
   for side in routes.pulls(letters) { tab.click("Pull {side.name}") }
-  wait(2s)
+  wait(500ms * letters.size + 1s)
 }
 
 pub fn score(tab: BrowserTab) -> Text { tab.texts(css(".score > *")).join(", ") }

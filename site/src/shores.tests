@@ -1,13 +1,12 @@
-import test_tabs { css, open_tab, role, wait }
-import ./player { message, pull, score }
+import test_tabs { css, role, wait }
+import ./player { message, open, pull, score }
 import ./rules/routes
 
 with test_tabs
 
 test "the whole tour can be played from end to end, for every star" {
   set_time_limit(120s)
-  tab = open_tab("/")
-  tab.set_frame_rate(4)
+  tab = open("/")
   for number in 1..=tour.count {
     expect tab.texts(css("h1")) == ["{number}. {tour.name(number)}"]
     for side in routes.best_route(number) { tab.press(side.name) }
@@ -21,7 +20,7 @@ test "the whole tour can be played from end to end, for every star" {
 }
 
 test "the result waits for the last statue to land, and goes if the win is undone" {
-  tab = open_tab("/")
+  tab = open("/")
   pull(tab, "LRLR")
   tab.click("Pull right")
   expect not tab.is_visible("Next shore")
@@ -32,14 +31,14 @@ test "the result waits for the last statue to land, and goes if the win is undon
 }
 
 test "someone who asks for less motion isn't kept waiting" {
-  tab = open_tab("/")
+  tab = open("/")
   tab.set_reduced_motion(true)
   for side in routes.best_route(1) { tab.press(side.name) }
   expect tab.is_visible("Next shore")
 }
 
 test "a longer win earns fewer stars, and the best is kept through a reload" {
-  tab = open_tab("/?shore=1")
+  tab = open("/?shore=1")
   pull(tab, "LRRRRRRRLRR")
   expect tab.texts(css(".result p")) == ["Home in 11 pulls. It can be done in 5."]
   expect tab.attribute(css(".result .stars"), "aria-label") == "2 of 3 stars"
@@ -55,12 +54,12 @@ test "a longer win earns fewer stars, and the best is kept through a reload" {
 }
 
 test "a later visit goes on from the first shore that isn't won" {
-  pull(open_tab("/"), "LRLRR")
-  expect open_tab("/").texts(css("h1")) == ["2. About Face"]
+  pull(open("/"), "LRLRR")
+  expect open("/").texts(css("h1")) == ["2. About Face"]
 }
 
 test "choosing a shore starts it afresh, even in the middle of a pull" {
-  tab = open_tab("/")
+  tab = open("/")
   tab.click("Pull left")
   tab.click("Shores")
   tab.press("right")
@@ -74,7 +73,7 @@ test "choosing a shore starts it afresh, even in the middle of a pull" {
 }
 
 test "choosing the shore that's being played loses no pulls" {
-  tab = open_tab("/")
+  tab = open("/")
   pull(tab, "LR")
   tab.click("Shores")
   tab.click(css(".tile strong", text: "First Steps"))
@@ -83,7 +82,7 @@ test "choosing the shore that's being played loses no pulls" {
 
 test "an address or a save that makes no sense leads to the first shore" {
   for address in ["/?shore=0", "/?shore=13", "/?shore=two"] {
-    tab = open_tab(address)
+    tab = open(address)
     tab.store(:local, "progress", "[")
     tab.reload()
     expect tab.texts(css("h1")) == ["1. First Steps"]

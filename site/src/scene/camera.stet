@@ -35,6 +35,8 @@ pub fn Camera.fitting(ground: Bounds, width: F64, height: F64, overhead: F64) ->
   Camera { width, height, origin, scale, depth, rise }
 }
 
+pub fn Camera.is_tall(self) -> Bool { @height > @width }
+
 pub fn Camera.project(self, place: Vector) -> Pixel {
   @origin + Pixel { x: place.x, y: place.y * @depth - place.z * @rise } * @scale
 }

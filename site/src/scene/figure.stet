@@ -182,6 +182,13 @@ fn Carver.topknot(self, width: Width) -> List<Solid> {
   ]
 }
 
+// Where a rope that comes from some place meets the figure's neck.
+pub fn rope_hold(stance: Stance, from: Vector) -> Vector {
+  carver = carver_for(stance.width)
+  neck = stance.place(carver.at(0.0, 0.0, 0.58))
+  neck + (from - neck).unit() * (0.21 * carver.size.x)
+}
+
 // A figure in its own coordinates.
 pub data Figure { body: List<Solid>, head: Solid, features: List<Feature>, topknot: List<Solid> }
 

@@ -15,6 +15,7 @@ import ./seascape
 import ./solid { Solid, draw_shadows }
 import ./space { Vector, around, base_of }
 import ./stance { Stance }
+import ./teams { Team }
 
 // All that changes from one frame to the next. `focus` is the rope that the player is considering.
 pub data Frame { game: Game, motion: Motion?, focus: Side?, seconds: F64 }
@@ -29,6 +30,16 @@ fn Frame.actors(self) -> List<Actor> {
     stance: motion.stance(statue),
     resting: if motion.board.outcome(statue, motion.side) == :turns { none } else { statue },
   })
+}
+
+fn Frame.team(self, side: Side, field: Field) -> Team {
+  effort = match @motion {
+    some(motion) if motion.side == side and not motion.is_backward => motion.effort()
+    else => 0.0
+  }
+
+  is_cheering = @game.is_won() and @motion is none
+  Team { side, field: field.bounds, effort, is_cheering, seconds: @seconds }
 }
 
 pub fn paint(brush: Brush, field: Field, frame: Frame) {
@@ -47,6 +58,10 @@ pub fn paint(brush: Brush, field: Field, frame: Frame) {
 
   draw_marks_on_ground(brush, frame)
   draw_stones(brush, field, frame, actors)
+  for side in Side.all {
+    frame.team(side, field).draw(brush, actors.map(actor => actor.stance))
+  }
+
   draw_marks_in_air(brush, frame)
 }
 
