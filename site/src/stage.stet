@@ -3,9 +3,9 @@ import browser
 import ./deck
 import ./play
 import ./rules/grid { Side }
-import ./scene/brush { Brush }
 import ./scene/camera { Camera }
 import ./scene/color
+import ./scene/easel { Easel }
 import ./scene/field { Field }
 import ./scene/picture { Frame }
 import ./scene/preview
@@ -48,35 +48,26 @@ fn rope_at(place: Vector) -> Side? {
   preview.rope_at(play.game.board, place)
 }
 
-// Gives the canvas a pixel for each of the screen's, and returns its size in CSS pixels.
-fn fit_to_screen(canvas: HTMLCanvasElement, pen: CanvasRenderingContext2D) -> (F64, F64) {
-  (width, height) = (F64(canvas.client_width), F64(canvas.client_height))
-  density = min(window.device_pixel_ratio, 2.0)
-  (columns, rows) = ((width * density).to_int_clamped(), (height * density).to_int_clamped())
-  if canvas.width != columns { canvas.width = columns }
-  if canvas.height != rows { canvas.height = rows }
-  pen.set_transform(density, 0, 0, density, 0, 0)
-  (width, height)
+// When only the sea is moving, a frame is painted at most this often, to spare the battery.
+const idle_frame_ms = 40.0
+
+fn is_idle() -> Bool {
+  not play.reel.is_playing() and @overhead == (if @is_overhead { 1.0 } else { 0.0 })
 }
 
 fn keep_painting(canvas: HTMLCanvasElement) {
-  pen = canvas.get_context("2d") else return
-  var last_frame = await Window.next_frame()
+  var easel = Easel.on(canvas) else return
+  var last_frame = 0.0
   loop {
-    (width, height) = fit_to_screen(canvas, pen)
-    brush = Brush {
-      pen,
-      camera: camera_for(width, height),
-      palette: color.palette(play.shore.daylight),
-    }
-
-    seconds = if play.wants_stillness() { 0.0 } else { last_frame / 1000.0 }
-    frame = Frame { game: play.game, motion: play.reel.current(), focus: @focus, seconds }
-    picture.paint(brush, @field, frame)
-
     now = await Window.next_frame()
+    if is_idle() and now - last_frame < idle_frame_ms { continue }
     swing_view((now - last_frame) / 1000.0)
     last_frame = now
+
+    camera = camera_for(F64(canvas.client_width), F64(canvas.client_height))
+    seconds = if play.wants_stillness() { 0.0 } else { now / 1000.0 }
+    frame = Frame { game: play.game, motion: play.reel.current(), focus: @focus, seconds }
+    easel.paint(@field, camera, color.palette(play.shore.daylight), frame)
   }
 }
 

@@ -16,7 +16,8 @@ pub data Field {
   bounds: Bounds,
   outline: List<Vector>,
   grid_lines: List<(Vector, Vector)>,
-  rocks: List<Rock>,
+  edge_rocks: List<Rock>,
+  inner_rocks: List<Rock>,
 }
 
 pub fn Field.new(ground: Ground) -> Field {
@@ -33,13 +34,28 @@ pub fn Field.new(ground: Ground) -> Field {
     }
   }
 
-  var rocks = List<Rock>()
+  var edge_rocks = List<Rock>(), inner_rocks = List<Rock>()
   for point in rocky {
-    is_in_the_open = point.neighbors().count(next => ground.has(next)) > 3
-    rocks.push(rock_at(point, if is_in_the_open { 1.0 } else { 0.68 }))
+    if is_inside(point, ground) {
+      inner_rocks.push(rock_at(point, 1.0))
+    } else {
+      edge_rocks.push(rock_at(point, 0.68))
+    }
   }
 
-  Field { bounds: bounds_of(places), outline: outline_of(rocks), grid_lines, rocks }
+  Field {
+    bounds: bounds_of(places),
+    outline: outline_of(edge_rocks),
+    grid_lines,
+    edge_rocks,
+    inner_rocks,
+  }
+}
+
+// Whether there's open ground on both sides of a point, in its own row.
+fn is_inside(point: Point, ground: Ground) -> Bool {
+  ground.any(it => it.r == point.r and it.q < point.q)
+    and ground.any(it => it.r == point.r and it.q > point.q)
 }
 
 // Goes round the first and the last rock of each row.

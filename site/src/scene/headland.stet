@@ -4,7 +4,7 @@ import math { pi }
 import random
 import ./brush { Brush }
 import ./color { Color, hex, white }
-import ./space { Bounds, Vector, around }
+import ./space { Bounds, Pixel, Vector, around }
 
 // How far south the top of the beach is. The coast curves back on both sides of the field.
 fn coast_y(field: Bounds, x: F64) -> F64 {
@@ -13,31 +13,37 @@ fn coast_y(field: Bounds, x: F64) -> F64 {
   field.north - 1.6 + curve + 0.08 * (x * 1.3).sin() + 0.04 * (x * 2.9 + 1.0).sin()
 }
 
-// Fills all that's south of a line which runs some way out from the top of the beach.
-fn fill_land(brush: Brush, field: Bounds, out: F64, color: Color, opacity: F64 = 1.0) {
+// Fills from a line that runs some way out from the top of the beach, down to `south`.
+fn fill_land(brush: Brush, field: Bounds, out: F64, south: F64, color: Color, opacity: F64 = 1.0) {
   reach = brush.camera.width / brush.camera.scale / 2.0 + 1.0
   coast = List.filled_by(101, i => {
     x = field.center_x() + reach * (F64(i) / 50.0 - 1.0)
     Vector { x, y: coast_y(field, x) - out * (1.0 + 0.12 * (x * 1.9 + out * 5.0).sin()) }
   })
 
-  inland = [Vector { x: coast[100].x, y: 60.0 }, Vector { x: coast[0].x, y: 60.0 }]
+  inland = [Vector { x: coast[100].x, y: south }, Vector { x: coast[0].x, y: south }]
   brush.fill(coast + inland, color, opacity: opacity)
 }
 
-pub fn draw(brush: Brush, field: Bounds, seconds: F64) {
+pub fn draw_beach(brush: Brush, field: Bounds, seconds: F64) {
   palette = brush.palette
+  south = field.north + 2.2  // The grass covers all that's beyond this.
   surf = (seconds * 0.8).sin()
-  fill_land(brush, field, 0.95 - 0.1 * surf, white, opacity: 0.18)
-  fill_land(brush, field, 0.6 + 0.06 * surf, white, opacity: 0.8)
-  fill_land(brush, field, 0.44 + 0.04 * surf, palette.sand)
-  fill_land(brush, field, 0.0, palette.grass)
-  draw_meadow(brush, field)
+  fill_land(brush, field, 0.95 - 0.1 * surf, south, white, opacity: 0.18)
+  fill_land(brush, field, 0.6 + 0.06 * surf, south, white, opacity: 0.8)
+  fill_land(brush, field, 0.44 + 0.04 * surf, south, palette.sand)
 }
 
-fn draw_meadow(brush: Brush, field: Bounds) {
+pub fn draw_grass(brush: Brush, field: Bounds) {
   var rng = random.new(11)
   grass = brush.palette.grass
+  fill_land(
+    brush,
+    field,
+    0.0,
+    brush.camera.ground_at(Pixel { x: 0.0, y: brush.camera.height }).y,
+    grass,
+  )
   var tufts = List<Vector>()
   for i in 0..260 {
     x = field.center_x() + (rng.float() - 0.5) * 26.0
@@ -65,12 +71,12 @@ fn draw_meadow(brush: Brush, field: Bounds) {
 }
 
 // The palms stand off to the sides and lean away, so that they hide nothing in the field.
-pub fn draw_palms(brush: Brush, field: Bounds, seconds: F64) {
+pub fn draw_palms(brush: Brush, field: Bounds) {
   for (out, south, height) in [
     (-1.5, 0.7, 1.9), (2.0, 1.5, 2.1), (-2.5, 2.2, 1.5), (3.6, 2.9, 1.5), (-4.4, 3.4, 2.0),
   ] {
     x = if out < 0.0 { field.west + out } else { field.east + out }
-    bend = out.sign() * 0.35 + 0.04 * (seconds * 0.9 + x).sin()
+    bend = out.sign() * 0.35
     draw_palm(
       brush,
       Vector { x, y: max(field.north + south, coast_y(field, x) + 0.3) },

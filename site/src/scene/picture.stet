@@ -1,5 +1,4 @@
-// Paints one frame, from the back to the front.
-import browser
+// Paints one frame in three layers: the sea, the land, and then all that takes part in the game.
 import math { tau }
 import ../rules/game { Game, filling }
 import ../rules/grid { Side }
@@ -12,7 +11,7 @@ import ./headland
 import ./motion { Motion }
 import ./preview
 import ./seascape
-import ./solid { Solid, draw_shadows }
+import ./solid { Solid, draw_with_shadows }
 import ./space { Vector, around, base_of }
 import ./stance { Stance }
 import ./teams { Team }
@@ -42,14 +41,20 @@ fn Frame.team(self, side: Side, field: Field) -> Team {
   Team { side, field: field.bounds, effort, is_cheering, seconds: @seconds }
 }
 
-pub fn paint(brush: Brush, field: Field, frame: Frame) {
-  brush.pen.line_join = :round
-  brush.pen.line_cap = :round
-  seascape.draw(brush, field.bounds, frame.seconds)
-  headland.draw(brush, field.bounds, frame.seconds)
-  field.draw_ground(brush)
-  headland.draw_palms(brush, field.bounds, frame.seconds)
+pub fn paint_sea(brush: Brush, field: Field, seconds: F64) {
+  seascape.draw(brush, field.bounds, seconds)
+  headland.draw_beach(brush, field.bounds, seconds)
+}
 
+// The rocks round the edge are too low to hide a statue, so they can be painted with the land.
+pub fn paint_land(brush: Brush, field: Field) {
+  headland.draw_grass(brush, field.bounds)
+  field.draw_ground(brush)
+  draw_with_shadows(brush, field.edge_rocks.map(rock => rock.solid))
+  headland.draw_palms(brush, field.bounds)
+}
+
+pub fn paint_play(brush: Brush, field: Field, frame: Frame) {
   actors = frame.actors()
   resting = actors.filter_map(actor => actor.resting)
   for platform in frame.game.platforms {
@@ -89,7 +94,7 @@ fn draw_marks_in_air(brush: Brush, frame: Frame) {
 data Prop { y: F64, solids: List<Solid> }
 
 fn draw_stones(brush: Brush, field: Field, frame: Frame, actors: [Actor]) {
-  var props = field.rocks.map(rock => Prop { y: rock.place.y, solids: [rock.solid] })
+  var props = field.inner_rocks.map(rock => Prop { y: rock.place.y, solids: [rock.solid] })
   for actor in actors {
     is_home = frame.game.platforms.any(platform => actor.resting == platform)
     figure = Figure(actor.stance.width, is_home)
@@ -97,9 +102,7 @@ fn draw_stones(brush: Brush, field: Field, frame: Frame, actors: [Actor]) {
   }
 
   props.sort_by(prop => prop.y)
-  solids = props.flat_map(prop => prop.solids)
-  draw_shadows(brush, solids)
-  for solid in solids { solid.draw(brush) }
+  draw_with_shadows(brush, props.flat_map(prop => prop.solids))
 }
 
 // Dust rises round the corners that come down.

@@ -12,23 +12,23 @@ pub fn draw(brush: Brush, field: Bounds, seconds: F64) {
   horizon = Vector { x: field.center_x(), y: field.north - sea_depth }
   horizon_y = brush.camera.project(horizon).y
   palette = brush.palette
-  fill_band(brush, 0.0, horizon_y, horizon_y, palette.sky, palette.haze)
+  fill_bands(brush, 0.0, horizon_y, palette.sky, palette.haze)
   draw_sun(brush, horizon)
   draw_clouds(brush, horizon, seconds)
   draw_islets(brush, horizon)
 
-  shallows_y = brush.camera.project(Vector { y: field.north }).y
-  fill_band(brush, horizon_y, shallows_y, brush.camera.height, palette.deep_sea, palette.shallows)
+  shallows_y = brush.camera.project(Vector { y: field.north + 2.2 }).y
+  fill_bands(brush, horizon_y, shallows_y, palette.deep_sea, palette.shallows)
   draw_waves(brush, horizon, seconds)
 }
 
-// Fills the canvas from `top` to `bottom` with a color that has finished changing by `blend_end`.
-fn fill_band(brush: Brush, top: F64, blend_end: F64, bottom: F64, first: Color, last: Color) {
-  gradient = brush.pen.create_linear_gradient(0, top, 0, blend_end)
-  gradient.add_color_stop(0, first.css())
-  gradient.add_color_stop(1, last.css())
-  brush.pen.fill_style = gradient
-  brush.pen.fill_rect(0, top, brush.camera.width, bottom - top + 1.0)
+// Fills a strip of the canvas with bands of flat color, which go from `first` down to `last`.
+fn fill_bands(brush: Brush, top: F64, bottom: F64, first: Color, last: Color) {
+  depth = (bottom - top) / 24.0
+  for band in 0..24 {
+    brush.pen.fill_style = first.toward(last, F64(band) / 23.0).css()
+    brush.pen.fill_rect(0, top + F64(band) * depth, brush.camera.width, depth + 1.0)
+  }
 }
 
 fn draw_sun(brush: Brush, horizon: Vector) {
@@ -69,12 +69,12 @@ fn draw_islets(brush: Brush, horizon: Vector) {
 
 fn draw_waves(brush: Brush, horizon: Vector, seconds: F64) {
   var rng = random.new(3)
-  for _ in 0..70 {
+  for _ in 0..44 {
     nearness = rng.float()
     phase = seconds * 0.7 + rng.float() * 7.0
     center = horizon + Vector {
       x: (rng.float() - 0.5) * 26.0 + 0.12 * phase.cos(),
-      y: 0.1 + nearness * nearness * 6.0,
+      y: 0.1 + nearness * nearness * 4.5,
     }
 
     half = Vector { x: 0.08 + 0.24 * nearness }

@@ -34,7 +34,12 @@ pub fn face(corners: [Vector], inside: Vector, color: Color) -> Face {
   }
 }
 
-pub fn Solid.draw(self, brush: Brush) {
+pub fn draw_with_shadows(brush: Brush, solids: [Solid]) {
+  draw_shadows(brush, solids)
+  for solid in solids { solid.draw(brush) }
+}
+
+fn Solid.draw(self, brush: Brush) {
   for face in @faces {
     if not brush.camera.sees(face.normal) { continue }
     color = brush.palette.lit(face.color, face.normal)
@@ -46,7 +51,7 @@ pub fn Solid.draw(self, brush: Brush) {
 }
 
 // The shadows are filled as one shape, so that they're no darker where they overlap.
-pub fn draw_shadows(brush: Brush, solids: [Solid]) {
+fn draw_shadows(brush: Brush, solids: [Solid]) {
   sun = brush.palette.toward_sun
   brush.pen.begin_path()
   for solid in solids {
