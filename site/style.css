@@ -111,6 +111,8 @@
 
 @media (width < 760px) {
   .stage > header { flex-wrap: wrap; gap: 0.3rem 0.5rem; padding-inline: 0.75rem }
+  .stage > header { background: linear-gradient(var(--scrim) 30%, transparent) }
+  .stage nav { margin: 0 }
   .stage hgroup { flex: 1 0 100% }
   .stage h1 { font-size: 1.4rem }
   .score { margin-inline-end: auto; text-align: start }

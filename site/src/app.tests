@@ -79,3 +79,43 @@ test "a hint counts down the pulls to undo" {
   tab.click("Hint")
   expect message(tab) == "Pull left. You can finish in 3 pulls."
 }
+
+test "an arrow that's held down pulls once" {
+  tab = open("/")
+  tab.key_down("left")
+  tab.key_repeat("left")
+  tab.key_up("left")
+  expect score(tab).starts_with("1 pull,")
+}
+
+test "the help lists the keys, which do nothing until it's closed" {
+  tab = open("/")
+  tab.click("How to play")
+  expect tab.count(css(".keys dt")) == 8
+  tab.press("left")
+  tab.press("escape")
+  tab.press("right")
+  expect score(tab).starts_with("1 pull,")
+}
+
+test "sound that's turned off stays off after a reload" {
+  tab = open("/")
+  tab.click("Turn sound off")
+  tab.reload()
+  expect tab.is_visible("Turn sound on")
+  tab.press("m")
+  expect tab.is_visible("Turn sound off")
+}
+
+test "the page fits a small phone" {
+  tab = open("/?shore=3")
+  tab.resize(340, 600)
+  expect not tab.overflows_horizontally(css("html"))
+  hint = tab.bounding_box("Hint")
+  expect hint.y + hint.height <= 600.0 and tab.bounding_box(css("canvas")).height > 350.0
+}
+
+test "random clicking breaks nothing" {
+  set_time_limit(120s)
+  open("/?shore=8").run_random_steps(60)
+}

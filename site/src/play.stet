@@ -2,12 +2,13 @@
 import router
 import storage
 import extra/undo { History }
-import ./rules/game { Game, filling }
+import ./rules/game { Game, are_all_filled, filling }
 import ./rules/grid { Side }
 import ./rules/progress { Progress }
 import ./rules/search { Hint }
 import ./rules/tour
 import ./scene/motion { Motion, Reel }
+import ./sound
 import ./words
 
 live saved = storage.slot("progress", Progress {})
@@ -111,7 +112,13 @@ fn show_change_from(before: Game) {
 pub fn wants_stillness() -> Bool { Window.matches_media("(prefers-reduced-motion: reduce)") }
 
 fn show(take motion: Motion) {
-  if not wants_stillness() { @reel.add(motion) }
+  if wants_stillness() { sound_landing(motion) } else { @reel.add(motion) }
+}
+
+fn sound_landing(motion: Motion) {
+  if motion.is_backward { return }
+  sound.land(motion.board, motion.side)
+  if are_all_filled(@game.platforms, motion.board.pulled(motion.side).statues) { sound.celebrate() }
 }
 
 task play_reel {
@@ -120,7 +127,7 @@ task play_reel {
   var last_frame = await Window.next_frame()
   loop {
     now = await Window.next_frame()
-    @reel.advance((now - last_frame) / 1000.0)
+    if @reel.advance((now - last_frame) / 1000.0) is some(landed) { sound_landing(landed) }
     last_frame = now
   }
 }

@@ -14,7 +14,7 @@
   box-shadow: 0 8px 30px rgb(0 0 0 / 0.35);
 }
 
-h2 { display: flex; align-items: center; gap: 0.6rem; margin: 0; font-size: 1.5rem }
+h2 { display: flex; align-items: center; gap: 0.6rem; margin: 0; font: 700 1.5rem var(--font-heading) }
 p { margin: 0.15rem 0 0 }
 
 @media (prefers-reduced-motion: no-preference) {

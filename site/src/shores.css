@@ -1,7 +1,7 @@
 .shores { width: min(50rem, 100vw - 1.5rem); max-width: none }
 
 header { display: flex; align-items: center; gap: 1rem }
-header h2 { margin: 0 auto 0 0; font-size: 1.5rem }
+header h2 { margin: 0 auto 0 0; font: 700 1.5rem var(--font-heading) }
 header p { margin: 0; color: var(--gold) }
 
 ol {

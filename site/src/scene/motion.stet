@@ -49,10 +49,12 @@ pub fn Reel.current(self) -> Motion? { @motions.first() }
 pub fn Reel.is_playing(self) -> Bool { not @motions.is_empty() }
 pub fn Reel.add(edit self, take motion: Motion) { @motions.push(motion) }
 
-// The more pulls are waiting, the faster they go, so that the picture soon catches up.
-pub fn Reel.advance(edit self, seconds: F64) {
-  if @motions.is_empty() { return }
+// The more pulls are waiting, the faster they go, so that the picture soon catches up. Returns the
+// current motion if its statues have just landed.
+pub fn Reel.advance(edit self, seconds: F64) -> ignorable Motion? {
+  before = try @current()
   hurry = F64(2 * @motions.size - 1)
-  @motions[0].progress += hurry * seconds / seconds_a_pull
-  if @motions[0].progress >= 1.0 { _ = @motions.remove(0) }
+  progress = before.progress + hurry * seconds / seconds_a_pull
+  if progress < 1.0 { @motions[0].progress = progress } else { _ = @motions.remove(0) }
+  if before.progress < landing <= progress { before } else { none }
 }

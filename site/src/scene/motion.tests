@@ -27,6 +27,10 @@ test "a burst of twenty pulls is shown in order within two seconds" {
   reel.add(Motion { board, side: :left })
   for _ in 1..20 { reel.add(Motion { board, side: :right }) }
   expect reel.current()?.side == Side.left
-  for _ in 0..120 { reel.advance(1.0 / 60.0) }
-  expect not reel.is_playing()
+  var landings = 0
+  for _ in 0..120 {
+    if reel.advance(1.0 / 60.0) is not none { landings += 1 }
+  }
+
+  expect landings == 20 and not reel.is_playing()
 }
