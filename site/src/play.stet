@@ -2,11 +2,11 @@
 import router
 import storage
 import extra/undo { History }
+import ./rules/atlas
 import ./rules/game { Game, are_all_filled, filling }
 import ./rules/grid { Side }
 import ./rules/progress { Progress }
 import ./rules/search { Hint }
-import ./rules/tour
 import ./scene/motion { Motion, Reel }
 import ./sound
 import ./words
@@ -14,8 +14,8 @@ import ./words
 live saved = storage.slot("progress", Progress {})
 pub live progress = @saved.value
 
-pub var number = number_in_address() else @progress.next_shore()
-pub live shore = tour.shore(@number)
+pub var number: atlas.Number = number_in_address() else @progress.next_shore()
+pub live shore = atlas.shore(@number)
 pub var game = @shore.game
 pub var history = History<Game>.new()
 pub var reel = Reel()
@@ -44,10 +44,10 @@ fn clear_news() {
   @stops = none
 }
 
-fn number_in_address() -> tour.Number? { tour.Number.of(try router.query("shore")?.to_int()) }
+fn number_in_address() -> atlas.Number? { atlas.Number.of(try router.query("shore")?.to_int()) }
 
 // The address names the shore, so that it can be reloaded or sent to a friend.
-pub fn go_to(shore_number: tour.Number) {
+pub fn go_to(shore_number: atlas.Number) {
   @number = shore_number
   @game = @shore.game
   @history.clear()

@@ -1,5 +1,6 @@
 // The card that comes up once every statue is home.
 import ./play
+import ./rules/atlas
 import ./rules/progress
 import ./rules/tour
 import ./stars { Stars }
@@ -10,7 +11,10 @@ pub view Result(on.browse) {
 
   <section class="result" aria-label="Result">
     <div>
-      <h2><Stars count={progress.stars(@pulls, play.shore.par)}/>"Their eyes open"</h2>
+      <h2>
+        <Stars count={progress.stars(@pulls, play.shore.par)}/>
+        if play.number == tour.count { "The last of the twelve" } else { "Their eyes open" }
+      </h2>
       <p>
         if @excess == 0 {
           "Home in {@pulls} pulls. It can't be done in fewer."
@@ -23,7 +27,7 @@ pub view Result(on.browse) {
       if @excess > 0 {
         <button on.click={play.start_over()}>"Try for par"</button>
       }
-      if tour.Number.of(play.number + 1) is some(next) {
+      if play.number != tour.count and atlas.Number.of(play.number + 1) is some(next) {
         <button class="primary" autofocus on.click={play.go_to(next)}>"Next shore"</button>
       } else {
         <button class="primary" autofocus on.click={on.browse()}>"See all shores"</button>

@@ -4,6 +4,9 @@ header { display: flex; align-items: center; gap: 1rem }
 header h2 { margin: 0 auto 0 0; font: 700 1.5rem var(--font-heading) }
 header p { margin: 0; color: var(--gold) }
 
+footer { display: flex; flex-wrap: wrap; justify-content: space-between; align-items: center; gap: 0.5rem }
+footer p { margin: 0 }
+
 ol {
   display: grid;
   grid-template-columns: repeat(4, minmax(0, 1fr));

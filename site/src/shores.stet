@@ -2,10 +2,17 @@
 import icons { Icon }
 import widgets/dialog { Dialog }
 import ./play
+import ./rules/atlas
 import ./rules/tour
 import ./stars { Stars }
 
 pub view Shores(on.close) {
+  // Choosing the shore that's being played just goes back to it.
+  fn choose(number: atlas.Number) {
+    if number != play.number or play.game.is_won() { play.go_to(number) }
+    on.close()
+  }
+
   <Dialog class="shores" aria-label="Shores" on.close={on.close()}>
     <header>
       <h2>"Shores"</h2>
@@ -16,17 +23,15 @@ pub view Shores(on.close) {
     </header>
     <ol>
       for number in 1..=tour.count {
-        <li>
-          <Tile
-            number={number}
-            on.choose={
-              if number != play.number or play.game.is_won() { play.go_to(number) }
-              on.close()
-            }
-          />
-        </li>
+        <li><Tile number={number} on.choose={choose(number)}/></li>
       }
     </ol>
+    <footer>
+      <p>"Beyond these twelve lie {atlas.count - tour.count} more."</p>
+      <button on.click={choose(tour.count + 1 + Random.below(atlas.count - tour.count))}>
+        <Icon name={icons.sailboat}/>"Sail to an uncharted shore"
+      </button>
+    </footer>
   </Dialog>
 }
 

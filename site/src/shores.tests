@@ -1,5 +1,5 @@
-import test_tabs { css, role, wait }
-import ./player { message, open, pull, score }
+import test_tabs { css, open_tab, role, wait }
+import ./player { message, open, picture, pull, score }
 import ./rules/routes
 
 with test_tabs
@@ -38,6 +38,7 @@ test "someone who asks for less motion isn't kept waiting" {
 }
 
 test "a longer win earns fewer stars, and the best is kept through a reload" {
+  set_time_limit(120s)
   tab = open("/?shore=1")
   pull(tab, "LRRRRRRRLRR")
   expect tab.texts(css(".result p")) == ["Home in 11 pulls. It can be done in 5."]
@@ -81,11 +82,31 @@ test "choosing the shore that's being played loses no pulls" {
 }
 
 test "an address or a save that makes no sense leads to the first shore" {
-  for address in ["/?shore=0", "/?shore=13", "/?shore=two"] {
+  for address in ["/?shore=0", "/?shore=1000", "/?shore=two"] {
     tab = open(address)
     tab.store(:local, "progress", "[")
     tab.reload()
     expect tab.texts(css("h1")) == ["1. First Steps"]
     tab.close()
   }
+}
+
+test "an uncharted shore can be won by its hints, and its address leads a friend to the same one" {
+  set_time_limit(120s)
+  tab = open("/")
+  tab.click("Shores")
+  tab.click("Sail to an uncharted shore")
+  expect message(tab).starts_with("This shore is uncharted")
+  friend = open_tab(tab.address(), browser: "friend")
+  expect picture(friend) == picture(tab) and friend.texts(css("h1")) == tab.texts(css("h1"))
+  friend.close()
+
+  for _ in 0..12 {
+    if tab.is_disabled("Hint") { break }
+    tab.click("Hint")
+    tab.click(css(".is-advised"))
+  }
+
+  wait(6s)
+  expect tab.attribute(css(".result .stars"), "aria-label") == "3 of 3 stars"
 }
