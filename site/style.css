@@ -56,11 +56,13 @@
 .score strong { font: 700 1.35rem/1.15 var(--font-heading) }
 
 .deck {
+  --rope-width: clamp(7.5rem, 18vw, 14rem);
+
   display: grid;
   grid-template:
     "left message right" minmax(2.9rem, auto)
     "left tools right" auto
-    / minmax(9rem, 14rem) minmax(0, 46rem) minmax(9rem, 14rem);
+    / var(--rope-width) minmax(0, 46rem) var(--rope-width);
   justify-content: space-between;
   align-items: center;
   gap: 0.1rem 1.25rem;
@@ -109,21 +111,30 @@
 .stage nav button:hover { background: rgb(20 26 48 / 0.75) }
 .stage nav [aria-pressed="true"] { color: var(--gold) }
 
-@media (width < 760px) {
-  .stage > header { flex-wrap: wrap; gap: 0.3rem 0.5rem; padding-inline: 0.75rem }
-  .stage > header { background: linear-gradient(var(--scrim) 30%, transparent) }
-  .stage nav { margin: 0 }
-  .stage hgroup { flex: 1 0 100% }
+@media (width < 900px), (height < 480px) {
   .stage h1 { font-size: 1.4rem }
-  .score { margin-inline-end: auto; text-align: start }
   .score strong { font-size: 1.1rem }
+  .deck { column-gap: 0.6rem; padding: 0.4rem 0.75rem }
+  .deck [role="status"] { font-size: 0.92rem }
+  .tools { gap: 0 }
+  .tools button { padding-inline: 0.5rem }
+  .rope { padding-inline: 0.25rem; font-size: 1.05rem }
+}
+
+@media (width < 620px) {
+  .stage > header {
+    flex-wrap: wrap;
+    gap: 0.3rem 0.5rem;
+    padding-inline: 0.75rem;
+    background: linear-gradient(var(--scrim) 30%, transparent);
+  }
+
+  .stage nav { gap: 0.2rem; margin: 0 }
+  .stage hgroup { flex: 1 0 100% }
+  .score { margin-inline-end: auto; text-align: start }
 
   .deck {
     grid-template: "message message" minmax(3.9rem, auto) "left right" auto "tools tools" auto / 1fr 1fr;
     gap: 0.5rem 0.6rem;
-    padding: 0.5rem 0.75rem;
   }
-
-  .deck [role="status"] { font-size: 0.92rem }
-  .tools button { padding-inline: 0.5rem }
 }

@@ -59,7 +59,9 @@ view Menu() {
     <IconButton label="How to play" on.click={@popup = :help}>
       <Icon name={icons.circle_question_mark}/>
     </IconButton>
-    <button on.click={@popup = :shores}><Icon name={icons.map}/>"Shores"</button>
+    <button aria-label="Shores" on.click={@popup = :shores}>
+      <Icon name={icons.map}/><span class="wide-only">"Shores"</span>
+    </button>
   </nav>
 }
 

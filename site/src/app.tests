@@ -107,12 +107,15 @@ test "sound that's turned off stays off after a reload" {
   expect tab.is_visible("Turn sound off")
 }
 
-test "the page fits a small phone" {
+test "the controls fit a phone, whichever way it's held" {
   tab = open("/?shore=3")
-  tab.resize(340, 600)
-  expect not tab.overflows_horizontally(css("html"))
-  hint = tab.bounding_box("Hint")
-  expect hint.y + hint.height <= 600.0 and tab.bounding_box(css("canvas")).height > 350.0
+  for (width, height) in [(340, 600), (640, 340), (800, 380)] {
+    tab.resize(width, height)
+    expect not tab.overflows_horizontally(css("html"))
+    hint = tab.bounding_box("Hint")
+    expect hint.y + hint.height <= F64(height) and not hint.overlaps(tab.bounding_box("Pull right"))
+    expect tab.bounding_box(css("canvas")).height > 0.6 * F64(height)
+  }
 }
 
 test "random clicking breaks nothing" {

@@ -2,9 +2,10 @@
 import test_tabs { BrowserTab, css, open_tab, wait }
 import ./rules/routes
 
-// Every frame is painted, so the tests get by with few.
+// Every frame is painted, so the tests get by with a few small ones.
 pub fn open(address: Str) -> BrowserTab {
   tab = open_tab(address)
+  tab.resize(700, 500)
   tab.set_frame_rate(4)
   tab
 }

@@ -19,6 +19,8 @@ li { display: grid; margin: 0 }
 
 .tile {
   display: grid;
+  justify-content: start;
+  align-content: start;
   gap: 0.2rem;
   padding: 0.5rem 0.75rem 0.65rem;
   border-radius: var(--radius);

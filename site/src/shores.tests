@@ -8,7 +8,7 @@ test "the whole tour can be played from end to end, for every star" {
   set_time_limit(120s)
   tab = open("/")
   for number in 1..=tour.count {
-    expect tab.texts(css("h1")) == ["{number}. {tour.name(number)}"]
+    expect tab.texts(css("h1")) == ["{number}. {tour.shore(number).name}"]
     for side in routes.best_route(number) { tab.press(side.name) }
     wait(6s)
     expect tab.texts(css(".result p"))

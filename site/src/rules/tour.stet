@@ -16,8 +16,6 @@ pub const count = 12
 
 pub type Number = Int where 1 <= it <= count
 
-pub fn name(number: Number) -> Text { plans[number - 1].name }
-
 pub fn par(number: Number) -> Int { plans[number - 1].par }
 
 pub fn shore(number: Number) -> Shore {
@@ -29,7 +27,7 @@ pub fn shore(number: Number) -> Shore {
 const plans: List<Plan> = [
   Plan {
     name: "First Steps",
-    advice: "Both statues feel every pull. Rock them along, left and right in turn, then bring them round to face you.",
+    advice: "Walk both statues onto their platforms, so that they face you. Every pull moves them both. Try left, then right.",
     daylight: :morning,
     par: 5,
     facings: [:south_east, :south_east],

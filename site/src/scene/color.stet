@@ -72,8 +72,8 @@ pub fn palette(daylight: Daylight) -> Palette {
       sand: hex(0xe2b694),
       grass: hex(0x657a4c),
       earth: hex(0xd4a680),
-      sunlight: hex(0xffdcb6),
-      shade: hex(0x75699a),
+      sunlight: hex(0xffe6c6),
+      shade: hex(0x8577a8),
       toward_sun: Vector { x: -0.8, y: 0.55, z: 0.72 }.unit(),
     }
   }

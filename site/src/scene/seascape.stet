@@ -52,7 +52,10 @@ fn draw_clouds(brush: Brush, horizon: Vector, seconds: F64) {
       center + Vector { x: -length * 0.5, z: 0.13 },
       center + Vector { x: length * 0.2, z: 0.13 },
     ])
-    brush.stroke_path(color, 0.17, opacity: 0.55)
+
+    // A cloud fades out toward the sides, where the header's words are.
+    off_center = (drift * brush.camera.scale / brush.camera.width * 2.0).abs()
+    brush.stroke_path(color, 0.17, opacity: (1.4 - 2.2 * off_center).clamp(0.0, 0.6))
   }
 }
 
