@@ -5,7 +5,7 @@ fn start(number: tour.Number) -> Board { tour.shore(number).game.board }
 
 test "a pull is reported only when it stops someone" {
   expect stops(start(1), :left) is none
-  expect stops(start(2), :left) == "The Child met a rock, and stayed put."
+  expect stops(start(5), :right) == "The Child met a rock, and stayed put."
   expect stops(start(8), :left) == "A Child met a rock, and stayed put."
   expect stops(start(8), :right) == "Two statues met rocks, and stayed put."
   expect stops(start(11), :right) == "Two statues would have collided, and stayed still."

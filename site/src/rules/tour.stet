@@ -47,13 +47,13 @@ const plans: List<Plan> = [
     par: 5,
     facings: [:north, :north],
     picture: """
-        . . . . . . .
-       . . . . . . . .
-      . . . . . . . . .
-       . . a . . . . b
-      1 . . . . . . . .
-       . . 2 . . . . .
-        . . . . . . .
+        . . . . . . . .
+       . . . . . . . . .
+      . . . . . . . . . .
+       . . . a . . . . b
+      . 1 . . . . . . . .
+       . . . 2 . . . . .
+        . . . . . . . .
       """,
   },
   Plan {

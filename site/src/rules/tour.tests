@@ -1,4 +1,4 @@
-import ./grid { inland }
+import ./grid { Side, inland }
 import ./routes
 import ./search
 
@@ -12,4 +12,10 @@ test "every shore is won in par, and in no fewer pulls" {
     expect game.is_won() and game.pulls.size == par(number)
     expect game.board.statues.all(statue => statue.facing == inland)
   }
+}
+
+test "no shore is wedged by its very first pull" (number: Number, side: Side) {
+  var game = shore(number).game
+  game.pull(side)
+  expect not game.is_wedged()
 }
