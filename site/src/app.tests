@@ -80,6 +80,42 @@ test "a hint counts down the pulls to undo" {
   expect message(tab) == "Pull left. You can finish in 3 pulls."
 }
 
+test "a statue on its platform isn't home unless it faces inland" {
+  tab = open("/?shore=3")
+  pull(tab, "LLLR")
+  expect message(tab).ends_with("is on a platform, but isn't facing inland.")
+  expect score(tab) == "4 pulls, par 6 · 0 of 2 home"
+}
+
+test "one statue at home doesn't win, and it walks off again unless it's held" {
+  tab = open("/")
+  pull(tab, "LLRLRR")
+  expect score(tab) == "6 pulls, par 5 · 1 of 2 home" and tab.count(css(".result")) == 0
+
+  // The rocks hold the Watcher against a left pull, but not against a right one.
+  pull(tab, "L")
+  expect score(tab) == "7 pulls, par 5 · 1 of 2 home"
+  pull(tab, "R")
+  expect score(tab) == "8 pulls, par 5 · 0 of 2 home"
+}
+
+test "a pull that meets a rock says so, until it's undone" {
+  tab = open("/?shore=5")
+  pull(tab, "R")
+  expect message(tab) == "The Child met a rock, and stayed put."
+  expect score(tab).starts_with("1 pull,")
+  tab.click("Undo")
+  expect message(tab).starts_with("Every stumble")
+}
+
+test "a wedged game says so, and a hint shows the way back" {
+  tab = open("/?shore=3")
+  pull(tab, "LLLRR")
+  expect message(tab).starts_with("Wedged!")
+  tab.click("Hint")
+  expect message(tab) == "Undo 3 pulls to get back on a best route."
+}
+
 test "an arrow that's held down pulls once" {
   tab = open("/")
   tab.key_down("left")

@@ -59,6 +59,17 @@ test "a later visit goes on from the first shore that isn't won" {
   expect open("/").texts(css("h1")) == ["2. About Face"]
 }
 
+test "wins in two tabs that are open at once are both kept" {
+  (first, second) = (open("/?shore=1"), open("/?shore=2"))
+  for i in 0..5 {
+    first.press(routes.best_route(1)[i].name)
+    second.press(routes.best_route(2)[i].name)
+  }
+
+  first.click("Shores")
+  expect first.is_visible("6 of 36 stars")
+}
+
 test "choosing a shore starts it afresh, even in the middle of a pull" {
   tab = open("/")
   tab.click("Pull left")

@@ -80,6 +80,18 @@ test "a cross in the rope's color marks the rock that a pull would meet" {
   expect view.rope_color(8.6, 5.0) == Side.left and view.rope_color(3.6, 4.0) is none
 }
 
+test "each landing mark has its rope's color, and pointing at a rope shades its swing" {
+  view = open_shore(1, true)
+  expect view.rope_color(12.6, 1.15, z: 0.0) == Side.left
+  expect view.rope_color(9.0, 4.7, z: 0.0) == Side.right
+
+  // This is just outside the right landing, where its swing bulges.
+  bare = view.color(10.3, 4.05)
+  view.tab.hover("Pull right")
+  wait(300ms)
+  expect view.color(10.3, 4.05).r < bare.r - 20
+}
+
 test "pressing a landing mark makes its pull, once, and pressing bare ground does nothing" {
   view = open_shore(1, false)
   view.click(16.0, 1.0)

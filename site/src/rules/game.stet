@@ -39,7 +39,11 @@ pub fn Game.new(take board: Board, take platforms: List<Platform>) -> Game {
   Game { start: board, board, platforms }
 }
 
-pub fn Game.is_won(self) -> Bool { are_all_filled(@platforms, @board.statues) }
+pub fn Game.is_won(self) -> Bool {
+  claim result == (every platform in @platforms { filling(platform, @board.statues) == :filled })
+
+  are_all_filled(@platforms, @board.statues)
+}
 
 // A pull that moves no statue isn't counted, and nor is one after the game is won.
 pub fn Game.pull(edit self, side: Side) -> ignorable Bool {
