@@ -94,9 +94,10 @@ test "one statue at home doesn't win, and it walks off again unless it's held" {
 
   // The rocks hold the Watcher against a left pull, but not against a right one.
   pull(tab, "L")
-  expect score(tab) == "7 pulls, par 5 · 1 of 2 home"
+  expect picture(tab).contains("Watcher is filled") and picture(tab).contains("Child waits")
   pull(tab, "R")
-  expect score(tab) == "8 pulls, par 5 · 0 of 2 home"
+  expect picture(tab).contains("Watcher waits") and picture(tab).contains("Child is filled")
+  expect score(tab) == "8 pulls, par 5 · 1 of 2 home"
 }
 
 test "a pull that meets a rock says so, until it's undone" {
