@@ -92,6 +92,30 @@ test "each landing mark has its rope's color, and pointing at a rope shades its 
   expect view.color(10.3, 4.05).r < bare.r - 20
 }
 
+test "a landing that a rock blocks isn't shown as a place to go" {
+  view = open_shore(5, true)
+  expect view.rope_color(8.0, 5.7, z: 0.0) is none
+    and view.rope_color(4.4, 2.15, z: 0.0) == Side.right
+}
+
+test "the rocks are painted afresh for the next shore, though its field is the same size" {
+  view = open_shore(4, true)
+  expect view.color(0.0, 4.0).r < 150
+  view.tab.click("Shores")
+  view.tab.click(css(".tile strong", text: "Two Stones"))
+  wait(300ms)
+  expect view.color(0.0, 4.0).r > 170
+}
+
+test "a statue's eyes open only on its platform" {
+  view = open_shore(1, false)
+  pull(view.tab, "R")
+  expect view.color(9.2, 4.0, z: 1.76).r < 120
+  view.tab.click("Start over")
+  pull(view.tab, "LRLRR")
+  expect view.color(17.2, 4.0, z: 1.76).r > 220
+}
+
 test "pressing a landing mark makes its pull, once, and pressing bare ground does nothing" {
   view = open_shore(1, false)
   view.click(16.0, 1.0)
