@@ -1,6 +1,7 @@
 import test_tabs { css, open_tab, role, wait }
 import ./player { message, open, picture, pull, score }
 import ./rules/routes
+import ./words
 
 with test_tabs
 
@@ -120,4 +121,24 @@ test "an uncharted shore can be won by its hints, and its address leads a friend
 
   wait(6s)
   expect tab.attribute(css(".result .stars"), "aria-label") == "3 of 3 stars"
+}
+
+// The page runs as JavaScript, and the tests that pin the shores run as native code.
+test "an address leads to the shore that's pinned for its number" {
+  set_time_limit(120s)
+  tab = open("/?shore=77")
+  expect tab.texts(css("h1")) == ["77. Heron Cove"]
+    and score(tab) == "0 pulls, par 12 · 0 of 2 home"
+  expect picture(tab)
+    == [
+      "The Watcher faces south-west, with its left corner at row 5, column 13.",
+      "The Child faces north-east, with its left corner at row 5, column 15.",
+      "A platform for the Watcher waits, with its left corner at row 3, column 7.",
+      "A platform for the Child waits, with its left corner at row 3, column 17.",
+    ].join(" ")
+
+  for number in [13, 256, 500, 731, 999] {
+    tab.visit("/?shore={number}")
+    expect picture(tab) == words.picture(atlas.shore(number).game)
+  }
 }

@@ -1,5 +1,6 @@
 // Every shore, by its number. Those past the tour are made up from their numbers, so each is the
-// same for everyone.
+// same for everyone. Links and saved bests rely on that, so atlas.tests pins them all: even a
+// change to the order of the search, or of the random draws, would swap them.
 import random { Rng }
 import ./board { Board, Ground }
 import ./game { Game, Platform }
