@@ -99,6 +99,15 @@ pub fn Board.pulled(self, side: Side) -> Board {
   Board { ground: @ground, statues }
 }
 
+// The board after each pull of a route in turn. A pull that would panic is taken to move nothing.
+pub spec fn Board.played(self, route: [Side]) -> Board {
+  claim identical(result.ground, @ground) and result.statues.size == @statues.size
+
+  side = route.last() else return self
+  before = @played(route[..route.size - 1])
+  if before.pulled(side) returns _ { before.pulled(side) } else { before }
+}
+
 // However the statues are listed, a pull takes each of them to the same place.
 pub proof fn order_does_not_matter(board: Board, reordered: Board, side: Side) {
   require identical(board.ground, reordered.ground)

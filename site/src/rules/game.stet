@@ -34,8 +34,15 @@ pub type Game {
   pub readonly platforms: List<Platform>,
   pub readonly pulls: List<Side> = [],
 }
+  // The board is the start with the counted pulls played. That goes for any game that Undo, Redo or
+  // Start over brings back, since this holds for every Game.
+  claim identical(@board, @start.played(@pulls))
+  // Nothing changes where a game started, or what it's played for.
+  claim every method { identical(@start, old @start) and @platforms == old @platforms }
 
 pub fn Game.new(take board: Board, take platforms: List<Platform>) -> Game {
+  claim identical(result.start, board) and result.platforms == platforms and result.pulls == []
+
   Game { start: board, board, platforms }
 }
 
