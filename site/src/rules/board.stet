@@ -120,3 +120,30 @@ pub proof fn order_does_not_matter(board: Board, reordered: Board, side: Side) {
     }
   }
 }
+
+// Neither rope would move any statue.
+pub spec fn is_at_a_standstill(board: Board) -> Bool {
+  every statue in board.statues {
+    is_stopped(board, statue, :left) and is_stopped(board, statue, :right)
+  }
+}
+
+pub proof fn standstill_lasts(board: Board, route: [Side]) {
+  claim if is_at_a_standstill(board) { identical(board.played(route), board) }
+
+  if route.size > 0 { standstill_lasts(board, route[..route.size - 1]) }
+}
+
+// Rocks stop the statue on both ropes.
+pub spec fn is_held(statue: Statue, ground: Ground) -> Bool {
+  would_meet_rock(statue, :left, ground) and would_meet_rock(statue, :right, ground)
+}
+
+// Such a statue never moves again, whatever the others do.
+pub proof fn held_statues_stay(board: Board, route: [Side]) {
+  claim every i, statue in board.statues {
+    if is_held(statue, board.ground) { board.played(route).statues[i] == statue }
+  }
+
+  if route.size > 0 { held_statues_stay(board, route[..route.size - 1]) }
+}

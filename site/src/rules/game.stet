@@ -1,5 +1,5 @@
 // An attempt at a shore: the board as it stands, the platforms to fill, and the pulls so far.
-import ./board { Board }
+import ./board { Board, is_at_a_standstill, standstill_lasts, held_statues_stay, is_held }
 import ./grid { Side, inland }
 import ./statue { Statue }
 
@@ -28,6 +28,15 @@ pub fn are_all_filled(platforms: [Platform], statues: [Statue]) -> Bool {
   platforms.all(platform => statues.has(platform))
 }
 
+pub spec fn route_wins(board: Board, route: [Side], platforms: [Platform]) -> Bool {
+  every platform in platforms { board.played(route).statues.has(platform) }
+}
+
+// With a statue to spare, one that's stranded wouldn't wedge the game.
+spec fn has_a_platform_each(board: Board, platforms: [Platform]) -> Bool {
+  platforms.size == board.statues.size and platforms.all_distinct(platform => platform)
+}
+
 pub type Game {
   pub readonly start: Board,
   pub readonly board: Board,
@@ -37,10 +46,14 @@ pub type Game {
   // The board is the start with the counted pulls played. That goes for any game that Undo, Redo or
   // Start over brings back, since this holds for every Game.
   claim identical(@board, @start.played(@pulls))
+  claim has_a_platform_each(@start, @platforms)
   // Nothing changes where a game started, or what it's played for.
-  claim every method { identical(@start, old @start) and @platforms == old @platforms }
+  claim every method {
+    identical(@start, old @start) and @platforms == old @platforms
+  }
 
 pub fn Game.new(take board: Board, take platforms: List<Platform>) -> Game {
+  proved require has_a_platform_each(board, platforms)
   claim identical(result.start, board) and result.platforms == platforms and result.pulls == []
 
   Game { start: board, board, platforms }
@@ -74,6 +87,16 @@ pub fn Game.pull(edit self, side: Side) -> ignorable Bool {
 // Whether the game can plainly go no further, since neither rope moves anyone, or since rocks hold
 // a statue on both sides away from its platform. Other positions can be hopeless too.
 pub fn Game.is_wedged(self) -> Bool {
+  // Nobody is told to give up on a game that could still be won, however long the route.
+  claim if result {
+    every route: List<Side> { not route_wins(@board, route, @platforms) }
+  }
+
+  // Nor is anyone left to go on pulling when neither rope moves a statue.
+  claim if not @is_won() and is_at_a_standstill(@board) { result }
+
+  proof what_a_win_needs(@board, @platforms)
+
   if @is_won() { return false }
   @board.statues.all(statue => Side.all.all(side => @board.outcome(statue, side) != :turns))
     or @board.statues.any(statue => @is_stranded(statue))
@@ -82,4 +105,25 @@ pub fn Game.is_wedged(self) -> Bool {
 fn Game.is_stranded(self, statue: Statue) -> Bool {
   Side.all.all(side => @board.outcome(statue, side) == :meets_rock)
     and not @platforms.any(platform => platform == statue)
+}
+
+// A route can only win if each statue that can never move again is on a platform already.
+proof fn what_a_win_needs(board: Board, platforms: [Platform]) {
+  require has_a_platform_each(board, platforms)
+  claim every route: List<Side> {
+    if route_wins(board, route, platforms) {
+      (not is_at_a_standstill(board) or are_all_filled(platforms, board.statues))
+        and (every statue in board.statues {
+          if is_held(statue, board.ground) {
+            any platform in platforms { platform == statue }
+          }
+        })
+    }
+  } by {
+    standstill_lasts(board, route)
+    held_statues_stay(board, route)
+
+    // There are as many platforms as statues, so a win needs every statue.
+    pigeonhole(platforms, platform => Statue { ..platform }, board.played(route).statues)
+  }
 }

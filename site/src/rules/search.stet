@@ -9,11 +9,18 @@ pub data Visit { board: Board, route: List<Side> }
 
 // Every position within `max_pulls` of the board, the nearest first.
 pub fn explore(board: Board, max_pulls: Int) -> List<Visit> {
+  claim every visit in result { identical(visit.board, board.played(visit.route)) }
+
   var visits: List<Visit> = [Visit { board, route: [] }]
   var seen = Set<List<Statue>>.of([board.statues])
   var next = 0
   while next < visits.size and visits[next].route.size < max_pulls {
+    invariant every visit in visits { identical(visit.board, board.played(visit.route)) }
+
     for side in Side.all {
+      invariant next < visits.size
+      invariant every visit in visits { identical(visit.board, board.played(visit.route)) }
+
       after = visits[next].board.pulled(side)
       if seen.has(after.statues) { continue }
       seen.add(after.statues)
