@@ -43,12 +43,19 @@ fn uncharted(number: Number) -> Shore {
     board = Board.of(ground, widths.map(width => place_statue(edit rng, width))) else continue
     visits = search.explore(board, most_pulls)
     end = visits.last_where(visit => is_good_ending(visit, board)) else continue
-    platforms = end.board.statues.filter_map(statue => Platform.of(statue))
+    platforms = platforms_under(end.board)
 
     // Twins might fill the same platforms sooner the other way round.
     if search.shortest_route(board, platforms, end.route.size - 1) is not none { continue }
     return Shore { name, advice, daylight, par: end.route.size, game: Game(board, platforms) }
   }
+}
+
+fn platforms_under(board: Board) -> List<Platform> {
+  proved require every statue in board.statues { statue.facing == inland }
+  claim result == board.statues and result.all_distinct(platform => platform)
+
+  board.statues.filter_map(statue => Platform.of(statue))
 }
 
 fn scatter_rocks(edit rng: Rng) -> Ground {
@@ -76,6 +83,10 @@ fn place_statue(edit rng: Rng, width: Width) -> Statue {
 
 // The platforms have to be some way off, near the sea, and not hidden under a statue at the start.
 fn is_good_ending(visit: Visit, start: Board) -> Bool {
+  claim if result {
+    every statue in visit.board.statues { statue.facing == inland }
+  }
+
   visit.route.size >= fewest_pulls and visit.board.statues.all(statue => {
     is_covered = statue.footprint().any(point => start.statues.any(it => it.covers(point)))
     statue.facing == inland and statue.left.r <= statue.width + 2 and not is_covered

@@ -32,6 +32,15 @@ pub spec fn route_wins(board: Board, route: [Side], platforms: [Platform]) -> Bo
   every platform in platforms { board.played(route).statues.has(platform) }
 }
 
+pub spec fn can_win_within(board: Board, platforms: [Platform], pulls: Int) -> Bool {
+  any route: List<Side> { route.size <= pulls and route_wins(board, route, platforms) }
+}
+
+// The board can be won in this many pulls, and in no fewer.
+pub spec fn is_fewest(board: Board, platforms: [Platform], pulls: Int) -> Bool {
+  can_win_within(board, platforms, pulls) and not can_win_within(board, platforms, pulls - 1)
+}
+
 // With a statue to spare, one that's stranded wouldn't wedge the game.
 spec fn has_a_platform_each(board: Board, platforms: [Platform]) -> Bool {
   platforms.size == board.statues.size and platforms.all_distinct(platform => platform)

@@ -1,25 +1,31 @@
 // Looks ahead for routes, to give hints.
 import ./board { Board }
-import ./game { Game, Platform, are_all_filled }
+import ./game { Game, Platform, are_all_filled, can_win_within, route_wins }
 import ./grid { Side }
 import ./statue { Statue }
+
+part proofs/search
 
 // A position, with one of the shortest routes to it.
 pub data Visit { board: Board, route: List<Side> }
 
 // Every position within `max_pulls` of the board, the nearest first.
-pub fn explore(board: Board, max_pulls: Int) -> List<Visit> {
-  claim every visit in result { identical(visit.board, board.played(visit.route)) }
+pub fn explore(board: Board, max_pulls: Size) -> List<Visit> {
+  claim are_in_order(result, board, max_pulls)
+  claim every route: List<Side> {
+    if route.size <= max_pulls { is_reached(result, board.played(route), route.size) }
+  }
 
   var visits: List<Visit> = [Visit { board, route: [] }]
   var seen = Set<List<Statue>>.of([board.statues])
   var next = 0
   while next < visits.size and visits[next].route.size < max_pulls {
-    invariant every visit in visits { identical(visit.board, board.played(visit.route)) }
+    invariant are_in_order(visits, board, max_pulls) and is_searched_up_to(next, visits, seen)
 
-    for side in Side.all {
-      invariant next < visits.size
-      invariant every visit in visits { identical(visit.board, board.played(visit.route)) }
+    for at, side in Side.all {
+      invariant are_in_order(visits, board, max_pulls) and is_searched_up_to(next, visits, seen)
+      invariant next < visits.size and visits[next].route.size < max_pulls
+      invariant every done in Side.all[..at] { is_followed(visits, visits[next], done) }
 
       after = visits[next].board.pulled(side)
       if seen.has(after.statues) { continue }
@@ -30,11 +36,40 @@ pub fn explore(board: Board, max_pulls: Int) -> List<Visit> {
     next += 1
   }
 
+  prove every route: List<Side> {
+    if route.size <= max_pulls { is_reached(visits, board.played(route), route.size) }
+  } by {
+    no_route_is_missed(board, visits, route)
+  }
+
   visits
 }
 
+// The visits begin with the board itself, each one's route leads to it, and the nearest come first.
+spec fn are_in_order(visits: [Visit], board: Board, max_pulls: Int) -> Bool {
+  is_reached(visits, board, 0)
+    and (every visit in visits {
+      identical(visit.board, board.played(visit.route)) and visit.route.size <= max_pulls
+    })
+    and (every j in 0..visits.size {
+      every i in 0..j { visits[i].route.size <= visits[j].route.size }
+    })
+}
+
+// The position is among the visits, by a route of no more than `pulls`.
+spec fn is_reached(visits: [Visit], position: Board, pulls: Int) -> Bool {
+  any visit in visits {
+    identical(visit.board, position) and visit.route.size <= pulls
+  }
+}
+
 // Returns none if no route of up to `max_pulls` fills the platforms.
-pub fn shortest_route(board: Board, platforms: [Platform], max_pulls: Int) -> List<Side>? {
+pub fn shortest_route(board: Board, platforms: [Platform], max_pulls: Size) -> List<Side>? {
+  claim (result is none) == not can_win_within(board, platforms, max_pulls)
+  claim if result is some(route) {
+    route_wins(board, route, platforms) and not can_win_within(board, platforms, route.size - 1)
+  }
+
   visits = explore(board, max_pulls)
   visits.first_where(visit => are_all_filled(platforms, visit.board.statues))?.route
 }

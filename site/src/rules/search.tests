@@ -21,11 +21,11 @@ fn after(pulls: [Side]) -> Game {
 }
 
 // Tries every sequence of pulls, and remembers nothing.
-fn can_win_within(game: Game, pulls: Int) -> Bool {
+fn some_pulls_win(game: Game, pulls: Int) -> Bool {
   game.is_won()
     or (pulls > 0 and Side.all.any(side => {
       var next = game
-      next.pull(side) and can_win_within(next, pulls - 1)
+      next.pull(side) and some_pulls_win(next, pulls - 1)
     }))
 }
 
@@ -34,11 +34,11 @@ type FewPulls = List<Side> where it.size <= 12
 test "the route that's found wins, and none is shorter" (pulls: FewPulls) {
   var game = after(pulls)
   route = shortest_route(game.board, game.platforms, 7) else {
-    expect not can_win_within(game, 7)
+    expect not some_pulls_win(game, 7)
     return
   }
 
-  expect route.is_empty() or not can_win_within(game, route.size - 1)
+  expect route.is_empty() or not some_pulls_win(game, route.size - 1)
   for side in route { expect game.pull(side) }
   expect game.is_won()
 }
