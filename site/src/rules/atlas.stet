@@ -15,6 +15,11 @@ pub const count = 999
 pub type Number = Int where 1 <= it <= count
 
 pub fn shore(number: Number) -> Shore {
+  claim result.game.pulls == []
+
+  // The tour's pars are written by hand, and tour.tests checks each of them.
+  claim if number > tour.count { result.has_true_par() }
+
   if tour.Number.of(number) is some(charted) { tour.shore(charted) } else { uncharted(number) }
 }
 
@@ -33,6 +38,8 @@ const most_pulls = 12
 // Scatters rocks and statues, and looks for somewhere by the sea that the statues can be walked to.
 // The search finds the nearest positions first, so the route to that place gives its par.
 fn uncharted(number: Number) -> Shore {
+  claim result.has_true_par()
+
   var rng = random.new(number)
   name = "{birds[number % birds.size]} {coasts[number % coasts.size]}"
   advice = "This shore is uncharted, but there's a way home. Its address will bring a friend to the same one."

@@ -12,6 +12,8 @@ import ./statue { Statue }
 
 // `facings` has one for each statue, in reading order. Returns none if the map isn't playable.
 pub fn read(map: Str, facings: [Facing]) -> Game? {
+  claim if result is some(game) { game.pulls == [] }
+
   var open = Set<Point>(), statues = List<Statue>(), platforms = List<Platform>()
   for row, line in map.lines() {
     for column, mark in line.bytes {

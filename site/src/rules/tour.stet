@@ -19,6 +19,8 @@ pub type Number = Int where 1 <= it <= count
 pub fn par(number: Number) -> Int { plans[number - 1].par }
 
 pub fn shore(number: Number) -> Shore {
+  claim result.game.pulls == []
+
   Plan { name, advice, daylight, par, facings, picture } = plans[number - 1]
   game = map.read(picture, facings) else panic("a shore's map can't be played")
   Shore { name, advice, daylight, par, game }
