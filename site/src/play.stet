@@ -95,7 +95,8 @@ pub fn start_over() {
 }
 
 pub fn ask_for_hint() {
-  if not @game.is_won() { @hint = search.hint(@game, @shore.par) }
+  current = @game
+  if not current.is_won() { @hint = search.hint(current, @shore.par) }
 }
 
 // A change of one pull is played, forward or backward. Any other is shown at once.

@@ -55,11 +55,17 @@ pub type Game {
   // The board is the start with the counted pulls played. That goes for any game that Undo, Redo or
   // Start over brings back, since this holds for every Game.
   claim identical(@board, @start.played(@pulls))
+  // No pull was counted after the game had been won.
+  claim every count in 0..@pulls.size { not route_wins(@start, @pulls[..count], @platforms) }
   claim has_a_platform_each(@start, @platforms)
   // Nothing changes where a game started, or what it's played for.
   claim every method {
     identical(@start, old @start) and @platforms == old @platforms
   }
+
+pub spec fn is_same_puzzle(a: Game, b: Game) -> Bool {
+  identical(a.start, b.start) and a.platforms == b.platforms
+}
 
 pub fn Game.new(take board: Board, take platforms: List<Platform>) -> Game {
   proved require has_a_platform_each(board, platforms)

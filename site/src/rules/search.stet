@@ -1,6 +1,8 @@
 // Looks ahead for routes, to give hints.
 import ./board { Board }
-import ./game { Game, Platform, are_all_filled, can_win_within, route_wins }
+import ./game {
+  Game, Platform, are_all_filled, can_win_within, is_fewest, is_same_puzzle, route_wins,
+}
 import ./grid { Side }
 import ./statue { Statue }
 
@@ -79,20 +81,96 @@ pub type Hint = pull(side: Side, pulls_left: Int) | undo(pulls: Int)
 // A player who is this close to the end is led on to it, even if they've lost the chance of par.
 const home_stretch = 6
 
+// A game that was cut back to its first `kept` pulls could still be won in par.
+spec fn is_on_course(game: Game, kept: Int, par: Int) -> Bool {
+  0 <= kept <= game.pulls.size
+    and can_win_within(game.start.played(game.pulls[..kept]), game.platforms, par - kept)
+}
+
 // What to do next in a game that isn't won, and that can be won from its start in `par` pulls.
 pub fn hint(game: Game, par: Int) -> Hint {
+  proved require not game.is_won()
+
+  // It names a rope just when the game can still be won in par, or is in the home stretch.
+  claim (result is :pull(_, _))
+    == can_win_within(game.board, game.platforms, max(par - game.pulls.size, home_stretch))
+
+  // The number that it gives is the fewest pulls left, and the rope that it names leaves one fewer.
+  claim if result is :pull(side, pulls_left) {
+    is_fewest(game.board, game.platforms, pulls_left)
+      and is_fewest(game.board.played([side]), game.platforms, pulls_left - 1)
+  }
+
+  // Otherwise it says to undo just enough for par to be possible again.
+  claim if result is :undo(count) and is_fewest(game.start, game.platforms, par) {
+    count >= 1
+      and is_on_course(game, game.pulls.size - count, par)
+      and every fewer in 0..count { not is_on_course(game, game.pulls.size - fewer, par) }
+  }
+
   reach = max(par - game.pulls.size, home_stretch)
   if shortest_route(game.board, game.platforms, reach) is some(route) {
+    proof first_pull_leaves_one_fewer(game.board, route, game.platforms)
     return :pull(route[0], route.size)
   }
 
   for kept in reverse 1..min(game.pulls.size, par) {
+    invariant every more in kept..=game.pulls.size {
+      more == 0 or not is_on_course(game, more, par)
+    }
+
     var board = game.start
-    for side in game.pulls[..kept] { board = board.pulled(side) }
+    for at, side in game.pulls[..kept] {
+      invariant identical(board, game.start.played(game.pulls[..at]))
+
+      board = board.pulled(side)
+    }
+
     if shortest_route(board, game.platforms, par - kept) is not none {
       return :undo(game.pulls.size - kept)
     }
   }
 
   :undo(game.pulls.size)
+}
+
+// Following the hints wins: the rope that one names is counted, and then either the game is won or
+// the next hint names a rope too, with one pull fewer to go.
+pub proof fn a_hinted_pull_leads_home(
+  game: Game,
+  next: Game,
+  par: Int,
+  side: Side,
+  pulls_left: Int,
+) {
+  require not game.is_won() and hint(game, par) == :pull(side, pulls_left)
+  require is_same_puzzle(game, next) and next.pulls == game.pulls + [side]
+  claim next.board.statues != game.board.statues
+  claim next.is_won() == (pulls_left == 1)
+  claim if not next.is_won() and hint(next, par) returns advice {
+    advice is :pull(_, left) and left == pulls_left - 1
+  }
+
+  routes_join(game.start, game.pulls, [side])
+  prove next.is_won() == route_wins(next.board, [], next.platforms)
+}
+
+// After the pulls that a hint says to undo, the next hint leads home in par.
+pub proof fn a_hinted_undo_leads_to_par(game: Game, back: Game, par: Int, count: Int) {
+  require is_fewest(game.start, game.platforms, par)
+  require not game.is_won() and hint(game, par) == :undo(count)
+  require is_same_puzzle(game, back) and back.pulls.is_prefix_of(game.pulls)
+  require back.pulls.size == game.pulls.size - count
+  claim not back.is_won()
+  claim if hint(back, par) returns advice {
+    advice is :pull(_, left) and back.pulls.size + left == par
+  }
+
+  prove back.pulls == game.pulls[..back.pulls.size]
+  prove every rest: List<Side> {
+    if route_wins(back.board, rest, back.platforms) { back.pulls.size + rest.size >= par }
+  } by {
+    routes_join(back.start, back.pulls, rest)
+    prove route_wins(back.start, back.pulls + rest, back.platforms)
+  }
 }

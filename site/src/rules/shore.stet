@@ -1,4 +1,4 @@
-import ./game { Game, is_fewest, route_wins }
+import ./game { Game, is_fewest, is_same_puzzle, route_wins }
 
 pub type Daylight = morning | afternoon | dusk
 
@@ -11,7 +11,7 @@ pub spec fn Shore.has_true_par(self) -> Bool { is_fewest(@game.start, @game.plat
 // "It can't be done in fewer" is never said of a win that another player could beat.
 pub proof fn par_cannot_be_beaten(shore: Shore, game: Game) {
   require shore.has_true_par()
-  require identical(game.start, shore.game.start) and game.platforms == shore.game.platforms
+  require is_same_puzzle(game, shore.game)
   claim if game.is_won() { game.pulls.size >= shore.par }
 
   prove if game.is_won() { route_wins(game.start, game.pulls, game.platforms) }

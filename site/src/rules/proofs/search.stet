@@ -33,3 +33,25 @@ proof fn no_route_is_missed(board: Board, visits: [Visit], route: [Side]) {
 
   if route.size > 0 { no_route_is_missed(board, visits, route[..route.size - 1]) }
 }
+
+proof fn routes_join(board: Board, first: [Side], rest: [Side]) {
+  claim identical(board.played(first + rest), board.played(first).played(rest))
+
+  if rest.size > 0 { routes_join(board, first, rest[..rest.size - 1]) }
+}
+
+proof fn first_pull_leaves_one_fewer(board: Board, route: List<Side>, platforms: [Platform]) {
+  require route.size > 0 and route_wins(board, route, platforms)
+  require not can_win_within(board, platforms, route.size - 1)
+  claim is_fewest(board.played([route[0]]), platforms, route.size - 1)
+
+  routes_join(board, [route[0]], route[1..])
+  prove [route[0]] + route[1..] == route
+  prove route_wins(board.played([route[0]]), route[1..], platforms)
+  prove every rest: List<Side> {
+    if rest.size <= route.size - 2 { not route_wins(board.played([route[0]]), rest, platforms) }
+  } by {
+    routes_join(board, [route[0]], rest)
+    prove not route_wins(board, [route[0]] + rest, platforms)
+  }
+}
