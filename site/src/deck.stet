@@ -14,12 +14,12 @@ pub view Deck() {
       <button
         class="ghost"
         class.is-advised={play.hint is some(:undo(_))}
-        disabled={not play.history.can_undo()}
+        disabled={not play.session.can_undo()}
         on.click={play.undo()}
       >
         <Icon name={icons.undo_2}/>"Undo"
       </button>
-      <button class="ghost" disabled={not play.history.can_redo()} on.click={play.redo()}>
+      <button class="ghost" disabled={not play.session.can_redo()} on.click={play.redo()}>
         <Icon name={icons.redo_2}/>"Redo"
       </button>
       <button class="ghost" disabled={play.game.pulls.is_empty()} on.click={play.start_over()}>

@@ -1,12 +1,12 @@
 // The game in progress, and what the player can do to it.
 import router
 import storage
-import extra/undo { History }
 import ./rules/atlas
 import ./rules/game { Game, are_all_filled, filling }
 import ./rules/grid { Side }
 import ./rules/progress { Progress }
 import ./rules/search { Hint }
+import ./rules/session { Session }
 import ./scene/motion { Motion, Reel }
 import ./sound
 import ./words
@@ -16,8 +16,8 @@ pub live progress = @saved.value
 
 pub var number: atlas.Number = number_in_address() else @progress.next_shore()
 pub live shore = atlas.shore(@number)
-pub var game = @shore.game
-pub var history = History<Game>.new()
+pub var session = Session(@shore.game)
+pub live game = @session.game
 pub var reel = Reel()
 pub var hint: Hint? = none
 
@@ -49,8 +49,7 @@ fn number_in_address() -> atlas.Number? { atlas.Number.of(try router.query("shor
 // The address names the shore, so that it can be reloaded or sent to a friend.
 pub fn go_to(shore_number: atlas.Number) {
   @number = shore_number
-  @game = @shore.game
-  @history.clear()
+  @session = Session(@shore.game)
   @reel = Reel()
   clear_news()
   router.replace("?shore={shore_number}")
@@ -64,7 +63,7 @@ fn record_win() {
 pub fn pull(side: Side) {
   if @game.is_won() { return }
   before = @game
-  if @game.pull(side) { @history.record(before) }
+  @session.pull(side)
   clear_news()
   @stops = words.stops(before.board, side)
   show(Motion { board: before.board, side })
@@ -73,7 +72,7 @@ pub fn pull(side: Side) {
 
 pub fn undo() {
   (before, advised) = (@game, @hint)
-  if not @history.undo(edit @game) { return }
+  if not @session.undo() { return }
   clear_news()
   if advised is some(:undo(pulls)) and pulls > 1 { @hint = :undo(pulls - 1) }
   show_change_from(before)
@@ -81,15 +80,13 @@ pub fn undo() {
 
 pub fn redo() {
   before = @game
-  if not @history.redo(edit @game) { return }
+  if not @session.redo() { return }
   clear_news()
   show_change_from(before)
 }
 
-// Starting over is a step like any other, so it can be undone.
 pub fn start_over() {
-  if @game.pulls.is_empty() { return }
-  @history.record(replace(edit @game, @shore.game))
+  if not @session.start_over() { return }
   @reel = Reel()
   clear_news()
 }

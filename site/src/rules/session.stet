@@ -1,0 +1,55 @@
+// The game on one shore, with the games that Undo and Redo can bring back.
+import extra/undo { History }
+import ./game { Game, is_same_puzzle }
+import ./grid { Side }
+
+pub type Session { pub readonly game: Game, history: History<Game> }
+
+pub fn Session.new(take game: Game) -> Session {
+  claim identical(result.game, game)
+
+  Session { game, history: History<Game>.new() }
+}
+
+pub fn Session.can_undo(self) -> Bool { @history.can_undo() }
+pub fn Session.can_redo(self) -> Bool { @history.can_redo() }
+
+pub fn Session.pull(edit self, side: Side) {
+  spec board = old @game.board
+  spec is_counted = not old @game.is_won() and board.pulled(side).statues != board.statues
+  claim is_same_puzzle(@game, old @game)
+  claim if is_counted { @game.pulls == old @game.pulls + [side] } else { identical(self, old self) }
+
+  before = @game
+  if @game.pull(side) { @history.record(before) }
+}
+
+// A claim can't say what a History holds, so these two are only tested.
+pub fn Session.undo(edit self) -> ignorable Bool {
+  tested claim is_same_puzzle(@game, old @game)
+
+  // A hint counts on each Undo to take back one pull.
+  tested claim if (old @game.pulls).last() is some(side) {
+    result and @game.pulls + [side] == old @game.pulls
+  }
+
+  @history.undo(edit @game)
+}
+
+pub fn Session.redo(edit self) -> ignorable Bool {
+  tested claim is_same_puzzle(@game, old @game)
+
+  @history.redo(edit @game)
+}
+
+// Starting over is a step like any other, so it can be undone.
+pub fn Session.start_over(edit self) -> ignorable Bool {
+  claim is_same_puzzle(@game, old @game)
+  claim @game.pulls == [] and identical(@game.board, @game.start)
+  claim result == not (old @game.pulls).is_empty()
+
+  if @game.pulls.is_empty() { return false }
+  fresh = Game(@game.start, @game.platforms)
+  @history.record(replace(edit @game, fresh))
+  true
+}

@@ -1,0 +1,58 @@
+import ./tour
+
+pub type Step = left | right | undo | redo | start_over
+
+// A plain model, which keeps only lists of pulls, and plays them afresh whenever it's asked.
+pub data Model {
+  number: tour.Number,
+  pulls: List<Side> = [],
+  earlier: List<List<Side>> = [],
+  later: List<List<Side>> = [],
+}
+
+pub fn Model.game(self) -> Game {
+  var game = tour.shore(@number).game
+  for side in @pulls { expect game.pull(side) }
+  game
+}
+
+pub fn Model.step(edit self, step: Step) {
+  match step {
+    :left => @pull(:left)
+    :right => @pull(:right)
+    :undo => if @earlier.pop() is some(pulls) { @later.push(replace(edit @pulls, pulls)) }
+    :redo => if @later.pop() is some(pulls) { @earlier.push(replace(edit @pulls, pulls)) }
+    :start_over => if not @pulls.is_empty() { @go_on_to([]) }
+  }
+}
+
+fn Model.pull(edit self, side: Side) {
+  var game = @game()
+  if game.pull(side) { @go_on_to(@pulls + [side]) }
+}
+
+fn Model.go_on_to(edit self, take pulls: List<Side>) {
+  @earlier.push(replace(edit @pulls, pulls))
+  @later.clear()
+}
+
+test "undo, redo and starting over agree with a plain model" (
+  number: tour.Number,
+  steps: List<Step>,
+) {
+  var session = Session(tour.shore(number).game), model = Model { number }
+  for step in steps {
+    match step {
+      :left => session.pull(:left)
+      :right => session.pull(:right)
+      :undo => expect session.undo() == not model.earlier.is_empty()
+      :redo => expect session.redo() == not model.later.is_empty()
+      :start_over => session.start_over()
+    }
+
+    model.step(step)
+    expect session.game == model.game()
+    expect session.can_undo() == not model.earlier.is_empty()
+    expect session.can_redo() == not model.later.is_empty()
+  }
+}
