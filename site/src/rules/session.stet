@@ -8,7 +8,8 @@ pub type Session { pub readonly game: Game, history: History<Game> }
 pub fn Session.new(take game: Game) -> Session {
   claim identical(result.game, game)
 
-  Session { game, history: History<Game>.new() }
+  // A hint may say to undo any number of pulls, so no step can be forgotten.
+  Session { game, history: History<Game>.new(max_steps: Size.max_items()) }
 }
 
 pub fn Session.can_undo(self) -> Bool { @history.can_undo() }

@@ -1,3 +1,4 @@
+import ./search
 import ./tour
 
 pub type Step = left | right | undo | redo | start_over
@@ -55,4 +56,15 @@ test "undo, redo and starting over agree with a plain model" (
     expect session.can_undo() == not model.earlier.is_empty()
     expect session.can_redo() == not model.later.is_empty()
   }
+}
+
+test "the hints still lead home after more than a thousand pulls" {
+  var session = Session(tour.shore(1).game)
+
+  // After the first pull, the statues walk round in circles.
+  session.pull(:left)
+  for _ in 0..1005 { session.pull(:right) }
+  expect search.hint(session.game, 5) == :undo(1004)
+  for _ in 0..1004 { expect session.undo() }
+  expect search.hint(session.game, 5) == :pull(:left, 3)
 }
