@@ -11,7 +11,7 @@ import ./scene/motion { Motion, Reel }
 import ./sound
 import ./words
 
-live saved = storage.slot("progress", Progress {})
+live saved = storage.slot("progress", Progress())
 pub live progress = @saved.value
 
 pub var number: atlas.Number = number_in_address() else @progress.next_shore()
@@ -20,6 +20,9 @@ pub var session = Session(@shore.game)
 pub live game = @session.game
 pub var reel = Reel()
 pub var hint: Hint? = none
+
+// The game is always one of the shore that's named, whose par and best it's judged by.
+tested claim @game.start == @shore.game.start and @game.platforms == @shore.game.platforms
 
 // Who the last pull stopped, if that was the last thing that the player did.
 var stops: Text? = none
@@ -55,9 +58,9 @@ pub fn go_to(shore_number: atlas.Number) {
   router.replace("?shore={shore_number}")
 }
 
-fn record_win() {
-  (won, pulls) = (@number, @game.pulls.size)
-  @saved.change(it => it.record(won, pulls))
+fn record_if_won() {
+  (shore_number, current) = (@number, @game)
+  if current.is_won() { @saved.change(it => it.record_win(shore_number, current)) }
 }
 
 pub fn pull(side: Side) {
@@ -67,7 +70,7 @@ pub fn pull(side: Side) {
   clear_news()
   @stops = words.stops(before.board, side)
   show(Motion { board: before.board, side })
-  if @game.is_won() { record_win() }
+  record_if_won()
 }
 
 pub fn undo() {

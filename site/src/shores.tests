@@ -55,6 +55,16 @@ test "a longer win earns fewer stars, and the best is kept through a reload" {
   expect tab.is_visible("3 of 36 stars")
 }
 
+test "bests that an earlier version of the page saved are still read" {
+  tab = open("/")
+  tab.store(:local, "progress", `{"fewest_pulls":[[1,5],[2,11],[77,12]]}`)
+  tab.reload()
+  expect tab.texts(css("h1")) == ["3. The Stumbling Stone"]
+  tab.click("Shores")
+  expect tab.texts(css(".tile small"))[..3] == ["best 5, par 5", "best 11, par 5", "par 6"]
+  expect tab.is_visible("5 of 36 stars")
+}
+
 test "a later visit goes on from the first shore that isn't won" {
   pull(open("/"), "LRLRR")
   expect open("/").texts(css("h1")) == ["2. About Face"]

@@ -1,13 +1,25 @@
 // The player's best result on each shore of the tour.
 import json { Json }
+import ./game { Game }
 import ./tour
 
-pub data Progress { fewest_pulls: Map<Int, Int> = Map() }
+// Other files can add a best only through `record_win`, which needs a game that has been won.
+pub type Progress { pub readonly fewest_pulls: Map<Int, Int> = Map() }
 pub Progress is Json
+
+pub fn Progress.new() -> Progress { Progress {} }
 
 pub fn Progress.best(self, shore: Int) -> Int? { @fewest_pulls.get(shore) }
 
-pub fn Progress.record(edit self, shore: Int, pulls: Int) {
+pub fn Progress.record_win(edit self, shore: Int, game: Game) {
+  proved require game.is_won()
+  claim @best(shore) == min(game.pulls.size, old @best(shore) else game.pulls.size)
+  claim every other: Int { other == shore or @best(other) == old @best(other) }
+
+  @record(shore, game.pulls.size)
+}
+
+fn Progress.record(edit self, shore: Int, pulls: Int) {
   // A best is never lost or made worse, and a win on one shore changes no other.
   claim @best(shore) == min(pulls, old @best(shore) else pulls)
   claim every other: Int { other == shore or @best(other) == old @best(other) }
