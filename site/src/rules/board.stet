@@ -41,6 +41,11 @@ spec fn is_stopped(board: Board, statue: Statue, side: Side) -> Bool {
 // Returns none if a statue would stand on a rock or touch another.
 pub fn Board.of(ground: Ground, statues: [Statue]) -> Board? {
   claim if result is some(board) { board.statues == statues and identical(board.ground, ground) }
+  claim (result is none)
+    == ((any statue in statues { not is_on_open_ground(statue, ground) })
+      or (any i, statue in statues {
+        any other in statues[..i] { not are_apart(statue, other) }
+      }))
 
   for i, statue in statues {
     footprint = statue.footprint()

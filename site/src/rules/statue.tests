@@ -38,6 +38,56 @@ fn spot(point: Point) -> Spot {
   Spot { x: F64(point.q) + F64(point.r) / 2.0, y: -F64(point.r) * 0.75.sqrt() }
 }
 
+// Where the left corner, the right corner and the toe really are.
+fn triangle(statue: Statue) -> List<Spot> {
+  heading = pi / 2.0 + F64(Int(statue.facing)) * pi / 3.0
+  left = spot(statue.left)
+  [left] + [heading - pi / 2.0, heading - pi / 6.0].map(angle => Spot {
+    x: left.x + F64(statue.width) * angle.cos(),
+    y: left.y + F64(statue.width) * angle.sin(),
+  })
+}
+
+fn is_inside(at: Spot, corners: [Spot]) -> Bool {
+  [0, 1, 2].all(i => {
+    (from, to) = (corners[i], corners[(i + 1) % 3])
+    (to.x - from.x) * (at.y - from.y) - (to.y - from.y) * (at.x - from.x) >= -1e-9
+  })
+}
+
+fn Spot.turned_about(self, center: Spot, angle: F64) -> Spot {
+  (x, y) = (@x - center.x, @y - center.y)
+  Spot {
+    x: center.x + x * angle.cos() - y * angle.sin(),
+    y: center.y + x * angle.sin() + y * angle.cos(),
+  }
+}
+
+test "a base covers just the grid points that are really under it" (facing: Facing, width: Width) {
+  statue = Statue { left: Point { q: 1, r: -2 }, facing, width }
+  for q in -7..=7 {
+    for r in -7..=7 {
+      point = Point { q, r }
+      expect statue.covers(point) == is_inside(spot(point), triangle(statue))
+    }
+  }
+}
+
+test "a pull takes each corner a sixth of a real circle round the pivot" (
+  facing: Facing,
+  width: Width,
+  side: Side,
+) {
+  statue = Statue { left: Point { q: 1, r: -2 }, facing, width }
+  corners = triangle(statue)
+  (pivot, angle) = if side == :left { (corners[0], pi / 3.0) } else { (corners[1], -pi / 3.0) }
+  moved = statue.pivoted(side)
+  for i, point in [moved.corner(:left), moved.corner(:right), moved.toe()] {
+    expected = corners[i].turned_about(pivot, angle)
+    expect (spot(point).x - expected.x).hypot(spot(point).y - expected.y) < 1e-9
+  }
+}
+
 // The ground that a turning base passes over is a third of a disc, centered on the pivot.
 data Fan { center: Spot, radius: F64, middle_angle: F64 }
 
