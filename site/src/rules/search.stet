@@ -22,11 +22,8 @@ pub fn explore(board: Board, max_pulls: Size) -> List<Visit> {
   var seen = Set<List<Statue>>.of([board.statues])
   var next = 0
   while next < visits.size and visits[next].route.size < max_pulls {
-    invariant are_in_order(visits, board, max_pulls) and is_searched_up_to(next, visits, seen)
-
     for at, side in Side.all {
       invariant are_in_order(visits, board, max_pulls) and is_searched_up_to(next, visits, seen)
-      invariant next < visits.size and visits[next].route.size < max_pulls
       invariant every done in Side.all[..at] { is_followed(visits, visits[next], done) }
 
       after = visits[next].board.pulled(side)
@@ -167,10 +164,11 @@ pub proof fn a_hinted_undo_leads_to_par(game: Game, back: Game, par: Int, count:
   }
 
   prove back.pulls == game.pulls[..back.pulls.size]
+
+  // No way on from there beats par, since it would beat it from the start too.
   prove every rest: List<Side> {
     if route_wins(back.board, rest, back.platforms) { back.pulls.size + rest.size >= par }
   } by {
     routes_join(back.start, back.pulls, rest)
-    prove route_wins(back.start, back.pulls + rest, back.platforms)
   }
 }

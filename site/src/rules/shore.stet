@@ -13,6 +13,4 @@ pub proof fn par_cannot_be_beaten(shore: Shore, game: Game) {
   require shore.has_true_par()
   require is_same_puzzle(game, shore.game)
   claim if game.is_won() { game.pulls.size >= shore.par }
-
-  prove if game.is_won() { route_wins(game.start, game.pulls, game.platforms) }
 }

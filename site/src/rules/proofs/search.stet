@@ -1,4 +1,4 @@
-// Why the search misses no route.
+// Why the search misses no route, and why a hint's pull is a best one.
 part of search
 
 // Where a pull leads from this visit is among the visits too.
@@ -45,13 +45,14 @@ proof fn first_pull_leaves_one_fewer(board: Board, route: List<Side>, platforms:
   require not can_win_within(board, platforms, route.size - 1)
   claim is_fewest(board.played([route[0]]), platforms, route.size - 1)
 
+  // The rest of the route wins from there.
   routes_join(board, [route[0]], route[1..])
-  prove [route[0]] + route[1..] == route
   prove route_wins(board.played([route[0]]), route[1..], platforms)
+
+  // Anything shorter would have made a shorter route from the board too.
   prove every rest: List<Side> {
     if rest.size <= route.size - 2 { not route_wins(board.played([route[0]]), rest, platforms) }
   } by {
     routes_join(board, [route[0]], rest)
-    prove not route_wins(board, [route[0]] + rest, platforms)
   }
 }
