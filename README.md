@@ -37,21 +37,37 @@ These are proved, for any number of statues and any rocks:
 - A platform is filled just when a statue of its width stands in its place and faces inland. A game is
   won just when all of its platforms are filled.
 - A pull is counted just when it moves a statue in a game that isn't yet won.
-- Recording a win never makes a shore's best worse, or changes another shore's.
+- A game's board is always its start with its counted pulls played, and no pull changes that start or
+  the platforms. Starting over goes back to it, with a count of none.
+- A game is never found to be wedged while any route, however long, could still win it. It's always
+  found wedged if it isn't won and neither rope moves a statue. Some hopeless games aren't noticed.
+- The search finds a winning route whenever there's one within its limit, and no route is shorter.
+- Each of the 987 uncharted shores can be won in par, and in no fewer pulls.
+- A hint names a rope just when the game can still be won in par, or within six more pulls. That rope
+  begins a shortest route, and the hint's number is that route's length. Otherwise the hint gives the
+  fewest pulls to take back for par to be possible again. So following the hints wins, on any shore
+  whose par is right.
+- A best is only recorded for a game that's won, and is that game's count of pulls. Recording it never
+  makes a shore's best worse, or changes another shore's.
 
-The proofs say nothing of a call that panics, as one would if a statue were 1,000 steps from the
-origin. They also take it as given which grid points a base covers and a swing passes over.
+The proofs say nothing of a call that never ends, or that panics, as one would if a statue were 1,000
+steps from the origin. They take it as given which grid points a base covers and a swing passes over.
+They also stop short of the page: what it draws and says, and which shore and par it passes to a rule.
 
 These are only tested:
 
-- Those grid points are the ones that a real turning triangle passes over, and two swings share one
-  just when their true arcs touch.
-- All 999 shores can be won in par, and in no fewer pulls. For the first twelve, the winning routes
-  came from a separate program. The rest rely on the page's own search, which is compared with trying
-  every sequence of pulls on one shore.
-- Following the hints wins.
-- The page: its counts, messages, stars, undo, keys and saving. On the canvas, tests read back pegs,
-  rocks, platforms and marks at some chosen places, and see that the pivot stays still during a pull.
+- Those grid points are the ones that a real triangle covers and passes over as it turns, and two
+  swings share one just when their true arcs touch.
+- A number always leads to the same shore. The rocks, statues, platforms, names and pars of all 999
+  are pinned by fingerprints, and six of the shores are opened on the page too. Making them all also
+  shows that the search for each comes to an end.
+- The pars of the twelve chosen shores. Each is checked by the proved search, by trying every sequence
+  of pulls, and by a winning route that came from a separate program.
+- Undo takes back one pull at a time, however many there have been, and neither it nor Redo brings in
+  another shore's game. They're compared with a plain model, on drawn steps.
+- The page: its counts, messages, stars, keys and saving, and that a best goes to the shore that's
+  being played. On the canvas, tests read back pegs, rocks, platforms and marks at some chosen places,
+  and see that the pivot stays still during a pull.
 
 The scenery was checked by eye. Nobody has listened to the sounds.
 
@@ -70,6 +86,7 @@ The scenery was checked by eye. Nobody has listened to the sounds.
 
 - site/src/rules/ has the rules, the search and the shores, and knows nothing of the page. Start with
   statue.stet and board.stet.
+  session.stet adds undo and redo to a game, and proofs/ has the lemmas about the search.
 - site/src/scene/ paints a frame on the 2D canvas. picture.stet puts the parts together.
 - site/src/play.stet holds the game in progress, and the other files there are its views and controls.
 
