@@ -12,7 +12,7 @@ data Mirror { tab: BrowserTab, model: Model, bests: Map<Int, Int> = Map() }
 fn open_mirror(first: tour.Number) -> Mirror {
   tab = open("/?shore={first}")
   tab.set_reduced_motion(true)
-  Mirror { tab, model: Model { number: first } }
+  Mirror { tab, model: Model(first) }
 }
 
 table key_for(step: Step) -> Str {
@@ -71,7 +71,7 @@ fn Mirror.follow_hints(edit self) {
 fn Mirror.choose(edit self, next: tour.Number) {
   @tab.click("Shores")
   @tab.click(css(".tile strong", text: tour.shore(next).name))
-  @model = Model { number: next }
+  @model = Model(next)
   @compare()
 }
 

@@ -6,13 +6,16 @@ pub type Step = left | right | undo | redo | start_over
 // A plain model, which keeps only lists of pulls, and plays them afresh whenever it's asked.
 pub data Model {
   number: tour.Number,
+  first: Game,
   pulls: List<Side> = [],
   earlier: List<List<Side>> = [],
   later: List<List<Side>> = [],
 }
 
+pub fn Model.new(number: tour.Number) -> Model { Model { number, first: tour.shore(number).game } }
+
 pub fn Model.game(self) -> Game {
-  var game = tour.shore(@number).game
+  var game = @first
   for side in @pulls { expect game.pull(side) }
   game
 }
@@ -41,7 +44,7 @@ test "undo, redo and starting over agree with a plain model" (
   number: tour.Number,
   steps: List<Step>,
 ) {
-  var session = Session(tour.shore(number).game), model = Model { number }
+  var model = Model(number), session = Session(model.first)
   for step in steps {
     match step {
       :left => session.pull(:left)
