@@ -70,6 +70,14 @@ test "a later visit goes on from the first shore that isn't won" {
   expect open("/").texts(css("h1")) == ["2. About Face"]
 }
 
+test "a reload while trying for par stays on the shore that the page opened on" {
+  tab = open("/")
+  pull(tab, "LRRRRRRRLRR")
+  tab.click("Try for par")
+  tab.reload()
+  expect tab.texts(css("h1")) == ["1. First Steps"]
+}
+
 test "wins in two tabs that are open at once are both kept" {
   (first, second) = (open("/?shore=1"), open("/?shore=2"))
   for i in 0..5 {
