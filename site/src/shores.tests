@@ -1,4 +1,4 @@
-import test_tabs { css, open_tab, role, wait }
+import test_tabs { BrowserTab, css, open_blank_tab, open_tab, role, wait }
 import ./player { message, open, picture, pull, score }
 import ./rules/routes
 import ./words
@@ -76,6 +76,33 @@ test "a reload while trying for par stays on the shore that the page opened on" 
   tab.click("Try for par")
   tab.reload()
   expect tab.texts(css("h1")) == ["1. First Steps"]
+}
+
+// The friend has won nothing, so only the address can lead them to a later shore.
+fn expect_address_leads_back(tab: BrowserTab, heading: Str) {
+  expect tab.texts(css("h1")) == [heading]
+  friend = open_tab(tab.address(), browser: "friend")
+  expect friend.texts(css("h1")) == [heading]
+  friend.close()
+}
+
+test "however a shore was reached, its address leads to it, whatever has been won" {
+  set_time_limit(120s)
+  address = each("/", "/?shore=3", "/?shore=0", "/?shore=1000", "/?shore=two", "/?from=mail")
+  tab = open_blank_tab()
+  tab.set_frame_rate(4)
+  tab.store(:local, "progress", `{"fewest_pulls":[[1,5],[2,5]]}`)
+  tab.visit(address)
+  expect_address_leads_back(tab, "3. The Stumbling Stone")
+
+  for side in routes.best_route(3) { tab.press(side.name) }
+  wait(4s)
+  expect_address_leads_back(tab, "3. The Stumbling Stone")
+  tab.click("Next shore")
+  expect_address_leads_back(tab, "4. Elbow Room")
+  tab.click("Shores")
+  tab.click(css(".tile strong", text: "Twins"))
+  expect_address_leads_back(tab, "7. Twins")
 }
 
 test "wins in two tabs that are open at once are both kept" {
