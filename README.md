@@ -81,6 +81,8 @@ The scenery was checked by eye. Nobody has listened to the sounds.
 - A statue isn't fixed once it's home. It walks off at the next pull, unless something stops it.
 - Statues of the same width can take each other's platforms.
 - A game in progress isn't saved, so a reload starts its shore again.
+- An address that names no shore leads to the first of the twelve that you haven't won. The page then
+  puts that shore's number in the address.
 
 ## The code
 

@@ -49,13 +49,18 @@ fn clear_news() {
 
 fn number_in_address() -> atlas.Number? { atlas.Number.of(try router.query("shore")?.to_int()) }
 
-// The address names the shore, so that it can be reloaded or sent to a friend.
+// The address names the shore from the start, so that it can be reloaded or sent to a friend.
+task name_shore_in_address {
+  restart on @number
+
+  router.replace("?shore={@number}")
+}
+
 pub fn go_to(shore_number: atlas.Number) {
   @number = shore_number
   @session = Session(@shore.game)
   @reel = Reel()
   clear_news()
-  router.replace("?shore={shore_number}")
 }
 
 fn record_if_won() {

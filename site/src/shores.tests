@@ -58,7 +58,7 @@ test "a longer win earns fewer stars, and the best is kept through a reload" {
 test "bests that an earlier version of the page saved are still read" {
   tab = open("/")
   tab.store(:local, "progress", `{"fewest_pulls":[[1,5],[2,11],[77,12]]}`)
-  tab.reload()
+  tab.visit("/")
   expect tab.texts(css("h1")) == ["3. The Stumbling Stone"]
   tab.click("Shores")
   expect tab.texts(css(".tile small"))[..3] == ["best 5, par 5", "best 11, par 5", "par 6"]
@@ -142,7 +142,7 @@ test "an address or a save that makes no sense leads to the first shore" {
   for address in ["/?shore=0", "/?shore=1000", "/?shore=two"] {
     tab = open(address)
     tab.store(:local, "progress", "[")
-    tab.reload()
+    tab.visit(address)
     expect tab.texts(css("h1")) == ["1. First Steps"]
     tab.close()
   }
