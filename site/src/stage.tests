@@ -125,3 +125,15 @@ test "pressing a landing mark makes its pull, once, and pressing bare ground doe
   wait(1s)
   expect score(view.tab).starts_with("1 pull,") and view.rope_color(11.0, 3.0) == Side.left
 }
+
+test "pressing the tip of a mark pulls its rope, though it's inside the other rope's outline" {
+  view = open_shore(10, true)
+  view.tab.set_reduced_motion(true)
+  for key in ["right", "right", "left"] { view.tab.press(key) }
+  wait(200ms)
+
+  // The Child's mark R lies where a rock stops the Elder from landing to the left.
+  expect view.rope_color(1.0, 5.3, z: 0.0) == Side.right
+  view.click(1.0, 5.3)
+  expect score(view.tab).starts_with("4 pulls,")
+}
