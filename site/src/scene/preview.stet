@@ -7,17 +7,23 @@ import ./color { of_rope, white }
 import ./space { Vector, base_of, middle, place_of }
 import ./stance { Stance, own_corner }
 
-// The rope whose mark is at some place on the ground. Where marks overlap, the nearer middle wins.
+// A mark that a place lies in, and how far that is from its middle.
+data Hit { side: Side, is_blocked: Bool, distance: F64 }
+
+// The rope whose mark is at some place on the ground. Where marks overlap, one with a letter wins
+// over the bare outline of a blocked landing, and then the nearer middle wins.
 pub fn rope_at(board: Board, place: Vector) -> Side? {
-  var hits = List<(F64, Side)>()
+  var hits = List<Hit>()
   for statue in board.statues {
     for side in Side.all {
       corners = base_of(statue.pivoted(side))
-      if is_inside(place, corners) { hits.push(((middle(corners) - place).length(), side)) }
+      if not is_inside(place, corners) { continue }
+      is_blocked = board.outcome(statue, side) != :turns
+      hits.push(Hit { side, is_blocked, distance: (middle(corners) - place).length() })
     }
   }
 
-  hits.min_by(((distance, _)) => distance).map(((_, side)) => side)
+  hits.min_by(hit => (hit.is_blocked, hit.distance))?.side
 }
 
 fn is_inside(place: Vector, corners: [Vector]) -> Bool {
