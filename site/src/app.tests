@@ -146,7 +146,7 @@ test "sound that's turned off stays off after a reload" {
 
 test "the controls fit a phone, whichever way it's held" {
   tab = open("/?shore=3")
-  for (width, height) in [(340, 600), (640, 340), (800, 380)] {
+  for (width, height) in [(340, 600), (568, 320), (640, 340), (800, 380)] {
     tab.resize(width, height)
     expect not tab.overflows_horizontally(css("html"))
     hint = tab.bounding_box("Hint")
