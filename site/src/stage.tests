@@ -1,5 +1,5 @@
 // These read the canvas back. The places in them are worked out by hand from the shores' maps.
-import test_tabs { BrowserTab, TestColor, css, open_tab, wait }
+import test_tabs { BoundingBox, BrowserTab, TestColor, css, open_tab, wait }
 import ./player { pull, score }
 import ./rules/tour
 
@@ -136,4 +136,43 @@ test "pressing the tip of a mark pulls its rope, though it's inside the other ro
   expect view.rope_color(1.0, 5.3, z: 0.0) == Side.right
   view.click(1.0, 5.3)
   expect score(view.tab).starts_with("4 pulls,")
+}
+
+fn expect_field_is_clear(tab: BrowserTab, bounds: space.Bounds, is_from_above: Bool) {
+  canvas = tab.bounding_box(css("canvas"))
+  camera =
+    Camera.fitting(bounds, canvas.width, canvas.height, if is_from_above { 1.0 } else { 0.0 })
+  expect camera.scale >= 11.0
+
+  first = camera.project(Vector { x: bounds.west, y: bounds.north })
+  last = camera.project(Vector { x: bounds.east, y: bounds.south })
+  ground = BoundingBox {
+    x: canvas.x + first.x,
+    y: canvas.y + first.y,
+    width: last.x - first.x,
+    height: last.y - first.y,
+  }
+
+  boxes = [ground] + tab.bounding_boxes(css("h1, .score, button, .deck [role=status]"))
+  for i, box in boxes { expect not boxes[..i].any(other => other.overlaps(box)) }
+  expect not tab.overflows_horizontally(css("html"))
+
+  // This fails if something unseen would take a press on the row nearest the sea.
+  tab.point_at(css("canvas"), (first.x + last.x) / 2.0, first.y)
+}
+
+// Shore 12 has the largest field, and shore 3 has the longest name.
+test "in any window, the field is large enough to read, and nothing covers it or a control" {
+  set_time_limit(120s)
+  (number, is_from_above) = each((3, false), (12, false), (12, true))
+  bounds = Field(tour.shore(number).game.board.ground).bounds
+  tab = open_tab("/?shore={number}")
+  tab.set_frame_rate(4)
+  if is_from_above { tab.press("v") }
+  for width in [320, 390, 480, 539, 540, 568, 619, 620, 760, 900] {
+    for height in [256, 320, 480, 640] {
+      tab.resize(width, height)
+      expect_field_is_clear(tab, bounds, is_from_above)
+    }
+  }
 }
