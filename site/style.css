@@ -16,10 +16,13 @@
   --right-rope: #1766c2;
 }
 
+/* In a window that's too short for the field to be read, the page scrolls. */
 .game {
+  --least-stage-height: 11rem;
+
   display: grid;
-  grid-template: minmax(0, 1fr) auto / minmax(0, 1fr);
-  height: 100dvh;
+  grid-template: minmax(var(--least-stage-height), 1fr) auto / minmax(0, 1fr);
+  min-height: 100dvh;
   background: var(--basalt);
   color: var(--cream);
 }
@@ -38,7 +41,11 @@
   background: radial-gradient(28rem 5.5rem at 0 0, var(--scrim), transparent),
     radial-gradient(34rem 5.5rem at 100% 0, var(--scrim), transparent);
   text-shadow: 0 1px 3px rgb(10 20 40 / 0.6);
+  pointer-events: none;
 }
+
+/* The header's shading reaches over the field, so only its words and buttons take a press. */
+.stage > header > * { pointer-events: auto }
 
 .stage hgroup { display: block; margin-inline-end: auto; min-width: 0 }
 .stage h1 { margin: 0; font-size: 1.7rem; line-height: 1.15; white-space: nowrap }
@@ -121,7 +128,17 @@
   .rope { padding-inline: 0.25rem; font-size: 1.05rem }
 }
 
-@media (width < 620px) {
+@media (540px <= width < 620px) {
+  .stage > header { gap: 0.5rem; padding-inline: 0.75rem }
+  .stage h1 { font-size: 1.2rem }
+  .deck { --rope-width: 5.75rem }
+  .rope svg { display: none }
+}
+
+/* scene/camera.stet leaves room for the header's second row below this width. */
+@media (width < 540px) {
+  .game { --least-stage-height: 15rem }
+
   .stage > header {
     flex-wrap: wrap;
     gap: 0.3rem 0.5rem;

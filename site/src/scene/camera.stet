@@ -10,8 +10,11 @@ pub data Camera {
   rise: F64,   // How much a step upward moves it up the screen.
 }
 
-// The pixels along the top that the page's header lies over.
-const header_height = 56.0
+// The pixels along the top that the page's header lies over. style.css gives it a second row on a
+// narrow screen.
+fn header_height(width: F64) -> F64 {
+  if width < 540.0 { 94.0 } else { 56.0 }
+}
 
 // Fits the open ground into the canvas. `overhead` goes from 0, for the usual view, to 1.
 pub fn Camera.fitting(ground: Bounds, width: F64, height: F64, overhead: F64) -> Camera {
@@ -23,10 +26,10 @@ pub fn Camera.fitting(ground: Bounds, width: F64, height: F64, overhead: F64) ->
   above = mix(3.0, 1.2, overhead)
   below = if is_tall { 2.4 } else { 1.35 }
 
-  room = max(height - header_height, 1.0)
+  room = max(height - header_height(width), 1.0)
   tallness = above + (ground.south - ground.north) * depth + below
   scale = min(width / (ground.east - ground.west + 2.0 * beside), room / tallness)
-  top = header_height + (room - tallness * scale) * 0.6
+  top = header_height(width) + (room - tallness * scale) * 0.6
   origin = Pixel {
     x: width / 2.0 - ground.center_x() * scale,
     y: top + (above - ground.north * depth) * scale,

@@ -6,7 +6,7 @@ test "the ground and the rocks round it fit on any screen, in either view" {
       camera = Camera.fitting(ground, width, height, overhead)
       top_left = camera.project(Vector { x: -1.0, y: -0.9 })
       bottom_right = camera.project(Vector { x: 13.0, y: 8.9 })
-      expect top_left.x > 0.0 and top_left.y > header_height
+      expect top_left.x > 0.0 and top_left.y > header_height(width)
       expect bottom_right.x < width and bottom_right.y < height
     }
   }
