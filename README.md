@@ -14,6 +14,21 @@ It's written in Stet, whose pages are experimental. It has been tried only in Ch
     stet test           # runs the tests, which need Chromium too
     stet release        # writes the site to site/dist
 
+## Questions for the owner
+
+1. Should a swing that a rock stops still stop a statue that would cross it? It does now, though the
+   brief also says that "the rest turn". Letting that statue turn would change par on 8 shores, and on
+   shore 12 from 15 to 21.
+2. Should swings collide if they pass over the same ground at different moments? They do now. Counting
+   only real contact would change par on 35 uncharted shores, and on none of the twelve.
+3. Should the page notice every hopeless game? Two left pulls make shore 2 unwinnable, and the player
+   isn't told, though a hint gives the way back. Noticing means searching every position, and shore 8
+   has 456,890.
+4. Should a game in progress be kept? A reload or a change of shore drops it without asking.
+5. Should bests on uncharted shores be shown? They're saved, but only those of the twelve are listed.
+6. Should shore 959 be replaced? It's the same puzzle as 169, and is left so that links and bests keep
+   their meaning. A new answer to 1 or 2 would remake uncharted shores too.
+
 ## How to play
 
 Pull with the two buttons or the arrow keys, or press one of the marks L and R on the ground. Those
@@ -45,19 +60,20 @@ These are proved, for any number of statues and any rocks:
 - Each of the 987 uncharted shores can be won in par, and in no fewer pulls.
 - A hint names a rope just when the game can still be won in par, or within six more pulls. That rope
   begins a shortest route, and the hint's number is that route's length. Otherwise the hint gives the
-  fewest pulls to take back for par to be possible again. So following the hints wins, on any shore
-  whose par is right.
+  fewest pulls to take back for par to be possible again. So following the hints wins, as long as
+  the shore's par is right and each Undo takes back one pull.
 - A best is only recorded for a game that's won, and is that game's count of pulls. Recording it never
   makes a shore's best worse, or changes another shore's.
 
 The proofs say nothing of a call that never ends, or that panics, as one would if a statue were 1,000
-steps from the origin. They take it as given which grid points a base covers and a swing passes over.
-They also stop short of the page: what it draws and says, and which shore and par it passes to a rule.
+steps from the origin. They take it as given where a base's corners are, and which grid points it
+covers and swings over. They also stop short of the page: what it draws and says, how many stars it
+gives, and which rope, shore and par it passes to a rule.
 
 These are only tested:
 
-- Those grid points are the ones that a real triangle covers and passes over as it turns, and two
-  swings share one just when their true arcs touch.
+- Those corners and grid points are the ones of a real triangle as it turns, and two swings share a
+  point just when their true arcs touch.
 - A number always leads to the same shore. The rocks, statues, platforms, names and pars of all 999
   are pinned by fingerprints, and six of the shores are opened on the page too. Making them all also
   shows that the search for each comes to an end.
@@ -68,6 +84,11 @@ These are only tested:
 - The page: its counts, messages, stars, keys and saving, and that a best goes to the shore that's
   being played. On the canvas, tests read back pegs, rocks, platforms and marks at some chosen places,
   and see that the pivot stays still during a pull.
+- The address leads back to the shore that's being played, however that was reached.
+- A press on the ground pulls the rope whose mark is there. That's tried all over 24 shores, in every
+  position within six pulls.
+- The field is large enough to read, and the header and controls are clear of it, in forty sizes of
+  window from 320 by 256 up.
 
 The scenery was checked by eye. Nobody has listened to the sounds.
 
@@ -77,9 +98,11 @@ The scenery was checked by eye. Nobody has listened to the sounds.
 - Swings collide if the ground that they pass over touches anywhere, even at one point, and whenever
   in the pull each would get there.
 - A swing that a rock stops still counts against another that would cross it, so both statues stay
-  still. The brief could also be read as letting the second one turn.
+  still.
 - A statue isn't fixed once it's home. It walks off at the next pull, unless something stops it.
 - Statues of the same width can take each other's platforms.
+- A dashed outline is a landing that's blocked. Pressing it pulls its rope too, unless a mark with a
+  letter lies over it.
 - A game in progress isn't saved, so a reload starts its shore again.
 - An address that names no shore leads to the first of the twelve that you haven't won. The page then
   puts that shore's number in the address.
