@@ -14,21 +14,6 @@ It's written in Stet, whose pages are experimental. It has been tried only in Ch
     stet test           # runs the tests, which need Chromium too
     stet release        # writes the site to site/dist
 
-## Questions for the owner
-
-1. Should a swing that a rock stops still stop a statue that would cross it? It does now, though the
-   brief also says that "the rest turn". Letting that statue turn would change par on 8 shores, and on
-   shore 12 from 15 to 21.
-2. Should swings collide if they pass over the same ground at different moments? They do now. Counting
-   only real contact would change par on 35 uncharted shores, and on none of the twelve.
-3. Should the page notice every hopeless game? Two left pulls make shore 2 unwinnable, and the player
-   isn't told, though a hint gives the way back. Noticing means searching every position, and shore 8
-   has 456,890.
-4. Should a game in progress be kept? A reload or a change of shore drops it without asking.
-5. Should bests on uncharted shores be shown? They're saved, but only those of the twelve are listed.
-6. Should shore 959 be replaced? It's the same puzzle as 169, and is left so that links and bests keep
-   their meaning. A new answer to 1 or 2 would remake uncharted shores too.
-
 ## How to play
 
 Pull with the two buttons or the arrow keys, or press one of the marks L and R on the ground. Those
@@ -101,6 +86,7 @@ The scenery was checked by eye. Nobody has listened to the sounds.
   still.
 - A statue isn't fixed once it's home. It walks off at the next pull, unless something stops it.
 - Statues of the same width can take each other's platforms.
+- Shore 959 is the same puzzle as 169, so that links and bests keep their meaning.
 - A dashed outline is a landing that's blocked. Pressing it pulls its rope too, unless a mark with a
   letter lies over it.
 - A game in progress isn't saved, so a reload starts its shore again.
