@@ -1,6 +1,7 @@
 // What the page tests do and read, as a player would.
 import test_tabs { BrowserTab, css, open_tab, wait }
 import ./rules/routes
+import ./rules/tour
 
 // Every frame is painted, so the tests get by with a few small ones.
 pub fn open(address: Str) -> BrowserTab {
@@ -14,6 +15,11 @@ pub fn open(address: Str) -> BrowserTab {
 pub fn pull(tab: BrowserTab, letters: Str) {
   for side in routes.pulls(letters) { tab.click("Pull {side.name}") }
   wait(500ms * letters.size + 1s)
+}
+
+pub fn choose(tab: BrowserTab, number: tour.Number) {
+  tab.click("Shores")
+  tab.click(css(".tile strong", text: tour.shore(number).name))
 }
 
 pub fn score(tab: BrowserTab) -> Text { tab.texts(css(".score > *")).join(", ") }

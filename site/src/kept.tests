@@ -1,0 +1,63 @@
+import test_tabs { css, wait }
+import ./player { choose, message, open, picture, pull, score }
+
+with test_tabs
+
+test "a game is still there after a reload" {
+  tab = open("/?shore=12")
+  pull(tab, "LR")
+  before = picture(tab)
+  tab.reload()
+  expect score(tab).starts_with("2 pulls,") and picture(tab) == before
+}
+
+test "each shore keeps its own game, which can be hinted, undone, redone and won" {
+  set_time_limit(120s)
+  tab = open("/?shore=12")
+  start = picture(tab)
+  pull(tab, "LRLRLRL")
+  left_at = picture(tab)
+  choose(tab, 3)
+  pull(tab, "LR")
+  tab.reload()
+  expect score(tab).starts_with("2 pulls, par 6 ")
+
+  choose(tab, 12)
+  expect score(tab).starts_with("7 pulls,") and picture(tab) == left_at
+  tab.click("Hint")
+  expect message(tab) == "Pull left. You can finish in 8 pulls."
+  for _ in 0..7 { tab.click("Undo") }
+  expect picture(tab) == start and tab.is_disabled("Undo")
+  for _ in 0..7 { tab.click("Redo") }
+  expect picture(tab) == left_at and tab.is_disabled("Redo")
+
+  pull(tab, "LLLRLRRR")
+  expect score(tab) == "15 pulls, par 15 · 3 of 3 home"
+  tab.reload()
+  expect score(tab).starts_with("0 pulls,") and picture(tab) == start
+  tab.click("Shores")
+  expect tab.texts(css(".tile small"))[11] == "best 15, par 15"
+}
+
+test "a win that's undone is kept as an unfinished game, until it's started over" {
+  tab = open("/?shore=1")
+  pull(tab, "LRLRR")
+  tab.click("Undo")
+  tab.reload()
+  expect score(tab).starts_with("4 pulls,") and tab.count(css(".result")) == 0
+  tab.click("Shores")
+  expect tab.texts(css(".tile small"))[0] == "best 5, par 5"
+  tab.click("Close")
+  tab.click("Start over")
+  tab.reload()
+  expect score(tab).starts_with("0 pulls,")
+}
+
+test "tabs on different shores keep a game each" {
+  (first, second) = (open("/?shore=3"), open("/?shore=12"))
+  pull(first, "LR")
+  pull(second, "LRL")
+  first.reload()
+  second.reload()
+  expect score(first).starts_with("2 pulls,") and score(second).starts_with("3 pulls,")
+}
