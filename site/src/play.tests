@@ -1,5 +1,6 @@
 // Takes the same steps on the page and on a plain model, and compares them after each one.
 import json
+import random
 import test_tabs { BrowserTab, css }
 import ./player { message, open, picture, score }
 import ./rules/session { Model, Step }
@@ -7,7 +8,13 @@ import ./rules/tour
 
 with test_tabs
 
-data Mirror { tab: BrowserTab, model: Model, bests: Map<Int, Int> = Map() }
+// `bests` and `games` are what the browser should be keeping for each shore.
+data Mirror {
+  tab: BrowserTab,
+  model: Model,
+  bests: Map<Int, Int> = Map(),
+  games: Map<Int, List<Side>> = Map(),
+}
 
 fn open_mirror(first: tour.Number) -> Mirror {
   tab = open("/?shore={first}")
@@ -25,8 +32,14 @@ table key_for(step: Step) -> Str {
 
 fn Mirror.step(edit self, step: Step) {
   @tab.press(key_for(step))
+  before = @model.pulls
   @model.step(step)
-  if @model.game().is_won() {
+  is_won = @model.game().is_won()
+  if @model.pulls != before {
+    @games[@model.number] = if is_won { [] } else { @model.pulls }
+  }
+
+  if is_won {
     pulls = @model.pulls.size
     @bests[@model.number] = min(pulls, @bests.get(@model.number) else pulls)
   }
@@ -69,9 +82,29 @@ fn Mirror.follow_hints(edit self) {
 }
 
 fn Mirror.choose(edit self, next: tour.Number) {
-  @tab.click("Shores")
-  @tab.click(css(".tile strong", text: tour.shore(next).name))
-  @model = Model(next)
+  player.choose(@tab, next)
+  if next == @model.number and not @model.game().is_won() { @compare() } else { @arrive_at(next) }
+}
+
+fn Mirror.visit(edit self, next: tour.Number) {
+  @tab.visit("/?shore={next}")
+  @arrive_at(next)
+}
+
+fn Mirror.reload(edit self) {
+  @tab.reload()
+  @arrive_at(@model.number)
+}
+
+fn Mirror.arrive_at(edit self, next: tour.Number) {
+  @model = Model.after(next, @games.get(next) else [])
+  @compare()
+}
+
+// Goes over to another tab of the same browser, and leaves this one in its place.
+fn Mirror.swap_tabs(edit self, edit other: Mirror) {
+  other.tab = replace(edit @tab, other.tab)
+  other.model = replace(edit @model, other.model)
   @compare()
 }
 
@@ -106,4 +139,52 @@ test "the hints lead out of a wedged game, and nothing is carried over to anothe
   mirror.steps("YZLRSZ")
   mirror.follow_hints()
   expect mirror.bests.size == 2
+}
+
+test "however two tabs play, leave and come back, each shore has the game that it last had" {
+  set_time_limit(120s)
+  var rng = random.new(each(1..=3))
+  var mirror = open_mirror(1), other = open_mirror(4)
+  shores: [tour.Number] = [1, 3, 4]
+  for _ in 0..20 {
+    for _ in 0..rng.below(5) {
+      mirror.steps(["L", "R", "LR", "RL", "Z", "Y", "S"][rng.below(7)])
+    }
+
+    match rng.below(6) {
+      0 => mirror.reload()
+      1 => mirror.visit(shores[rng.below(3)])
+      2 | 3 => mirror.choose(shores[rng.below(3)])
+      4 => mirror.swap_tabs(edit other)
+      else => mirror.follow_hints()
+    }
+  }
+}
+
+test "on one shore the last change is kept, and a step that changes nothing isn't one" {
+  set_time_limit(120s)
+  var mirror = open_mirror(4), other = open_mirror(4)
+  mirror.steps("RR")
+  mirror.swap_tabs(edit other)
+
+  // At the start of this shore, a left pull moves nobody.
+  mirror.steps("LZYS")
+  mirror.reload()
+  mirror.steps("R")
+  mirror.swap_tabs(edit other)
+  mirror.steps("Z")
+  mirror.swap_tabs(edit other)
+  mirror.choose(1)
+  mirror.choose(4)
+  expect mirror.model.pulls == [:right]
+}
+
+test "a shore that's left won opens at its start, however the win came to stand" {
+  set_time_limit(120s)
+  var mirror = open_mirror(1)
+  for ending in ["", "ZY", "SZ"] {
+    mirror.steps("LRLRR{ending}")
+    mirror.reload()
+    expect mirror.model.pulls == [] and mirror.bests.get(1) == 5
+  }
 }

@@ -14,6 +14,13 @@ pub data Model {
 
 pub fn Model.new(number: tour.Number) -> Model { Model { number, first: tour.shore(number).game } }
 
+// A player who comes back finds the pulls as if they had just been made.
+pub fn Model.after(number: tour.Number, pulls: [Side]) -> Model {
+  var model = Model(number)
+  for side in pulls { model.pull(side) }
+  model
+}
+
 pub fn Model.game(self) -> Game {
   var game = @first
   for side in @pulls { expect game.pull(side) }
