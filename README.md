@@ -5,7 +5,8 @@ pivots every one of them on that corner of its triangular base, and wider bases 
 Walk them all onto their platforms, facing inland, in as few pulls as you can.
 
 There are twelve chosen shores, and 987 more that the page makes up from their numbers. An address
-such as `?shore=77` always leads to the same one. Your best results are kept in your browser.
+such as `?shore=77` always leads to the same one. Your best results and your unfinished games are
+kept in your browser.
 
 It's written in Stet, whose pages are experimental. It has been tried only in Chromium.
 
@@ -23,6 +24,18 @@ the statue's own: red is left, and blue is right. Inland is toward you.
 Z undoes, Y redoes, S starts over, H gives a hint, V looks from above and M turns the sound on or
 off. Par is the fewest pulls possible, and earns three stars. Hints and undoing cost nothing.
 
+## What the page keeps and shows
+
+- Every shore keeps its own unfinished game, as it stands after any Undo, Redo or Start over. However
+  you come back, the statues, the count and the hints are the same, and Undo takes the pulls back one
+  at a time. Redo, and undoing an earlier Start over, don't survive.
+- A shore that's left won opens at its start, and so does one whose kept game can't be read. Coming
+  back never records or changes a best.
+- Tabs on different shores don't erase each other's games or bests. On the same shore, the last change
+  is kept, and the other tab finds it when it next opens that shore.
+- If storage is full, play goes on. A game that couldn't be saved lasts until the page is closed or
+  reloaded, and its shore then opens at the start, and not at some earlier pull.
+
 ## The rules
 
 These are proved, for any number of statues and any rocks:
@@ -39,6 +52,8 @@ These are proved, for any number of statues and any rocks:
 - A pull is counted just when it moves a statue in a game that isn't yet won.
 - A game's board is always its start with its counted pulls played, and no pull changes that start or
   the platforms. Starting over goes back to it, with a count of none.
+- A game that comes back is its shore's start with just the kept pulls played, and isn't won, or else
+  it's the start itself. Given its pulls, any unfinished game comes back as it stood.
 - A game is never found to be wedged while any route, however long, could still win it. It's always
   found wedged if it isn't won and neither rope moves a statue. Some hopeless games aren't noticed.
 - The search finds a winning route whenever there's one within its limit, and no route is shorter.
@@ -69,6 +84,8 @@ These are only tested:
 - The page: its counts, messages, stars, keys and saving, and that a best goes to the shore that's
   being played. On the canvas, tests read back pegs, rocks, platforms and marks at some chosen places,
   and see that the pivot stays still during a pull.
+- The right pulls are written to storage and read back, and coming back changes no best. Two tabs are
+  compared with a plain model, and storage is tried full and damaged.
 - The address leads back to the shore that's being played, however that was reached.
 - A press on the ground pulls the rope whose mark is there. That's tried all over 24 shores, in every
   position within six pulls.
@@ -89,7 +106,6 @@ The scenery was checked by eye. Nobody has listened to the sounds.
 - Shore 959 is the same puzzle as 169, so that links and bests keep their meaning.
 - A dashed outline is a landing that's blocked. Pressing it pulls its rope too, unless a mark with a
   letter lies over it.
-- A game in progress isn't saved, so a reload starts its shore again.
 - An address that names no shore leads to the first of the twelve that you haven't won. The page then
   puts that shore's number in the address.
 
@@ -99,7 +115,8 @@ The scenery was checked by eye. Nobody has listened to the sounds.
   statue.stet and board.stet.
   session.stet adds undo and redo to a game, and proofs/ has the lemmas about the search.
 - site/src/scene/ paints a frame on the 2D canvas. picture.stet puts the parts together.
-- site/src/play.stet holds the game in progress, and the other files there are its views and controls.
+- site/src/play.stet holds the game in progress, and kept.stet saves it. The other files there are its
+  views and controls.
 
 Of Stet's own parts, it uses the look, icons, dialog, tooltips, shortcuts and extra/undo. It leaves
 out toasts, since each message is about the position and has to stay until the next pull.

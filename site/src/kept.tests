@@ -61,3 +61,61 @@ test "tabs on different shores keep a game each" {
   second.reload()
   expect score(first).starts_with("2 pulls,") and score(second).starts_with("3 pulls,")
 }
+
+test "a game that this version of the page saved is read" {
+  tab = open("/?shore=12")
+  tab.store(:local, "game/12", `{"pulls":["left","right"]}`)
+  tab.reload()
+  expect score(tab).starts_with("2 pulls,")
+}
+
+// On shore 4 a first left pull moves nobody, and right, right, right, left, right, right, right
+// wins.
+test "a kept game that makes no sense opens at the start, and changes no best or other game" {
+  set_time_limit(120s)
+  (win, bests) =
+    (`"right","right","right","left","right","right","right"`, `{"fewest_pulls":[[4,9]]}`)
+  tab = open("/?shore=3")
+  tab.store(:local, "progress", bests)
+  pull(tab, "LR")
+  lists: List<Text> = [`"right","up"`, `"right",7`, `"left","right"`, win, win + `,"left"`]
+  for text in lists.map(list => `{"pulls":[` + list + "]}") + ["", "null", `{"pulls":["right"`] {
+    tab.store(:local, "game/4", text)
+    tab.visit("/?shore=4")
+    expect score(tab) == "0 pulls, par 7 · 0 of 2 home" and tab.is_disabled("Undo")
+    expect tab.stored(:local, "progress") == bests
+  }
+
+  pull(tab, "R")
+  tab.reload()
+  expect score(tab).starts_with("1 pull,")
+  choose(tab, 3)
+  expect score(tab).starts_with("2 pulls,")
+}
+
+test "while storage is full, play goes on, and a change of shore loses nothing" {
+  tab = open("/?shore=1")
+  pull(tab, "L")
+  tab.set_storage_full(true)
+  pull(tab, "RL")
+  choose(tab, 3)
+  choose(tab, 1)
+  expect score(tab).starts_with("3 pulls,")
+  pull(tab, "RR")
+  expect tab.is_visible("Next shore")
+  choose(tab, 1)
+  expect score(tab).starts_with("0 pulls,")
+}
+
+test "a game that couldn't be saved leaves no older one to come back, and is saved once it can be" {
+  (tab, onlooker) = (open("/?shore=1"), open("/?shore=1"))
+  pull(tab, "L")
+  tab.set_storage_full(true)
+  pull(tab, "R")
+  onlooker.reload()
+  expect score(onlooker).starts_with("0 pulls,")
+  tab.set_storage_full(false)
+  pull(tab, "L")
+  onlooker.reload()
+  expect score(onlooker).starts_with("3 pulls,")
+}

@@ -1,6 +1,7 @@
 // The game in progress, and what the player can do to it.
 import router
 import storage
+import ./kept
 import ./rules/atlas
 import ./rules/game { Game, are_all_filled, filling }
 import ./rules/grid { Side }
@@ -16,7 +17,7 @@ pub live progress = @saved.value
 
 pub var number: atlas.Number = number_in_address() else @progress.next_shore()
 pub live shore = atlas.shore(@number)
-pub var session = Session(@shore.game)
+pub var session = kept_session()
 pub live game = @session.game
 pub var reel = Reel()
 pub var hint: Hint? = none
@@ -56,9 +57,11 @@ task name_shore_in_address {
   router.replace("?shore={@number}")
 }
 
+fn kept_session() -> Session { Session.resumed(@shore.game, kept.pulls(@number)) }
+
 pub fn go_to(shore_number: atlas.Number) {
   @number = shore_number
-  @session = Session(@shore.game)
+  @session = kept_session()
   @reel = Reel()
   clear_news()
 }
@@ -72,6 +75,7 @@ pub fn pull(side: Side) {
   if @game.is_won() { return }
   before = @game
   @session.pull(side)
+  if @game.pulls != before.pulls { kept.save(@number, @game) }
   clear_news()
   @stops = words.stops(before.board, side)
   show(Motion { board: before.board, side })
@@ -81,6 +85,7 @@ pub fn pull(side: Side) {
 pub fn undo() {
   (before, advised) = (@game, @hint)
   if not @session.undo() { return }
+  kept.save(@number, @game)
   clear_news()
   if advised is some(:undo(pulls)) and pulls > 1 { @hint = :undo(pulls - 1) }
   show_change_from(before)
@@ -89,12 +94,14 @@ pub fn undo() {
 pub fn redo() {
   before = @game
   if not @session.redo() { return }
+  kept.save(@number, @game)
   clear_news()
   show_change_from(before)
 }
 
 pub fn start_over() {
   if not @session.start_over() { return }
+  kept.save(@number, @game)
   @reel = Reel()
   clear_news()
 }

@@ -116,7 +116,7 @@ test "wins in two tabs that are open at once are both kept" {
   expect first.is_visible("6 of 36 stars")
 }
 
-test "choosing a shore starts it afresh, even in the middle of a pull" {
+test "choosing a new shore starts it afresh, even in the middle of a pull" {
   tab = open("/")
   tab.click("Pull left")
   tab.click("Shores")

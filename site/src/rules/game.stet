@@ -57,6 +57,10 @@ pub type Game {
   claim identical(@board, @start.played(@pulls))
   // No pull was counted after the game had been won.
   claim every count in 0..@pulls.size { not route_wins(@start, @pulls[..count], @platforms) }
+  // Each counted pull moved a statue.
+  claim every count in 0..@pulls.size {
+    @start.played(@pulls[..count + 1]).statues != @start.played(@pulls[..count]).statues
+  }
   claim has_a_platform_each(@start, @platforms)
   // Nothing changes where a game started, or what it's played for.
   claim every method {

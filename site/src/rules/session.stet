@@ -12,6 +12,35 @@ pub fn Session.new(take game: Game) -> Session {
   Session { game, history: History<Game>.new(max_steps: Size.max_items()) }
 }
 
+// Makes some pulls again, so that Undo can take them back one at a time. They come from storage, so
+// if they aren't those of an unfinished game, none is made.
+pub fn Session.resumed(fresh: Game, pulls: [Side]) -> Session {
+  require fresh.pulls.is_empty()
+  claim is_same_puzzle(result.game, fresh)
+
+  // Nobody comes back to a part of their game, or to a win.
+  claim identical(result.game, fresh) or (result.game.pulls == pulls and not result.game.is_won())
+
+  // Any game that was left unfinished comes back as it stood.
+  claim every left: Game {
+    if is_same_puzzle(left, fresh) and left.pulls == pulls and not left.is_won() {
+      identical(result.game, left)
+    }
+  }
+
+  var session = Session(fresh)
+  for at, side in pulls {
+    invariant is_same_puzzle(session.game, fresh)
+    invariant every left: Game {
+      if is_same_puzzle(left, fresh) and left.pulls == pulls { session.game.pulls == pulls[..at] }
+    }
+
+    session.pull(side)
+  }
+
+  if session.game.pulls == pulls and not session.game.is_won() { session } else { Session(fresh) }
+}
+
 pub fn Session.can_undo(self) -> Bool { @history.can_undo() }
 pub fn Session.can_redo(self) -> Bool { @history.can_redo() }
 
