@@ -1,7 +1,7 @@
 // Takes the same steps on the page and on a plain model, and compares them after each one.
 import json
 import random
-import test_tabs { BrowserTab, css }
+import test_tabs { BrowserTab, css, wait }
 import ./player { message, open, picture, score }
 import ./rules/session { Model, Step }
 import ./rules/tour
@@ -113,10 +113,15 @@ fn Mirror.compare(self) {
   expect picture(@tab) == words.picture(replayed)
   expect score(@tab)
     .starts_with("{@model.pulls.size.with_noun("pull", "pulls")}, par {tour.par(@model.number)} ")
-  expect message(@tab).starts_with("Wedged!") == replayed.is_wedged()
   expect @tab.is_disabled("Undo") == @model.earlier.is_empty()
   expect @tab.is_disabled("Redo") == @model.later.is_empty()
   expect json.decode<Progress>(@tab.stored(:local, "progress") else "\{}").fewest_pulls == @bests
+
+  // A dead end may take a moment to notice, but a game that can be won is never called wedged.
+  is_lost = replayed.is_wedged() or @model.is_at_a_dead_end()
+  expect if message(@tab).starts_with("Wedged!") { is_lost } else { not replayed.is_wedged() }
+  wait(50ms)
+  expect message(@tab).starts_with("Wedged!") == is_lost
 }
 
 test "the saved best counts only the pulls that stand, through undo, redo and starting over" {
@@ -187,4 +192,28 @@ test "a shore that's left won opens at its start, however the win came to stand"
     mirror.reload()
     expect mirror.model.pulls == [] and mirror.bests.get(1) == 5
   }
+}
+
+// Pulls at random, starting over now and then, until the statues can move but never win.
+fn stumble_into_dead_end(number: tour.Number) -> List<Side> {
+  var rng = random.new(number), model = Model(number)
+  while model.game().is_wedged() or not model.is_at_a_dead_end() {
+    model.step(if rng.below(8) == 0 { :start_over } else { [Step.left, :right][rng.below(2)] })
+  }
+
+  model.pulls
+}
+
+test "the page says that a game is wedged just while it's lost, on the way in, around and out" {
+  set_time_limit(120s)
+  chosen: tour.Number = each(2, 3, 6, 8, 12)
+  var mirror = open_mirror(chosen)
+  for side in stumble_into_dead_end(chosen) {
+    mirror.steps(if side == :left { "L" } else { "R" })
+  }
+
+  mirror.steps("ZYLRSZ")
+  mirror.choose(1)
+  mirror.choose(chosen)
+  mirror.steps("ZZZ")
 }

@@ -1,4 +1,5 @@
 import ./search
+import ./statue { Statue }
 import ./tour
 
 pub type Step = left | right | undo | redo | start_over
@@ -25,6 +26,22 @@ pub fn Model.game(self) -> Game {
   var game = @first
   for side in @pulls { expect game.pull(side) }
   game
+}
+
+// Whether pulls can lead to at most 2,000 positions, counting this one, and none of them wins.
+pub fn Model.is_at_a_dead_end(self) -> Bool {
+  var waiting: List<Game> = [@game()], positions = Set<List<Statue>>()
+  while waiting.pop() is some(game) {
+    if positions.has(game.board.statues) { continue }
+    positions.add(game.board.statues)
+    if game.is_won() or positions.size > 2000 { return false }
+    for side in Side.all {
+      var next = game
+      if next.pull(side) { waiting.push(next) }
+    }
+  }
+
+  true
 }
 
 pub fn Model.step(edit self, step: Step) {
