@@ -35,6 +35,10 @@ off. Par is the fewest pulls possible, and earns three stars. Hints and undoing 
   is kept, and the other tab finds it when it next opens that shore.
 - If storage is full, play goes on. A game that couldn't be saved lasts until the page is closed or
   reloaded, and its shore then opens at the start, and not at some earlier pull.
+- "Wedged!" shows when neither rope moves a statue, or rocks hold one on both sides off its platform.
+  It also shows, within a second, whenever pulls can lead to at most 2,000 positions and none of them
+  wins. That counts the present position, and tells twins apart. Larger hopeless games may go
+  unnoticed. A hint takes the message's place.
 
 ## The rules
 
@@ -55,7 +59,8 @@ These are proved, for any number of statues and any rocks:
 - A game that comes back is its shore's start with just the kept pulls played, and isn't won, or else
   it's the start itself. Given its pulls, any unfinished game comes back as it stood.
 - A game is never found to be wedged while any route, however long, could still win it. It's always
-  found wedged if it isn't won and neither rope moves a statue. Some hopeless games aren't noticed.
+  found wedged if it isn't won and neither rope moves a statue, or if it's hopeless and its
+  positions are within the search's limit.
 - The search finds a winning route whenever there's one within its limit, and no route is shorter.
 - Each of the 987 uncharted shores can be won in par, and in no fewer pulls.
 - A hint names a rope just when the game can still be won in par, or within six more pulls. That rope
@@ -86,6 +91,8 @@ These are only tested:
   and see that the pivot stays still during a pull.
 - The right pulls are written to storage and read back, and coming back changes no best. Two tabs are
   compared with a plain model, and storage is tried full and damaged.
+- That limit is tried at 1,959 positions and at 2,036. A dead end that was found on one shore isn't
+  reported on another, and the message comes and goes as a plain model says.
 - The address leads back to the shore that's being played, however that was reached.
 - A press on the ground pulls the rope whose mark is there. That's tried all over 24 shores, in every
   position within six pulls.

@@ -1,8 +1,10 @@
 // The game in progress, and what the player can do to it.
 import router
 import storage
+import worker
 import ./kept
 import ./rules/atlas
+import ./rules/dead_end { DeadEnd }
 import ./rules/game { Game, are_all_filled, filling }
 import ./rules/grid { Side }
 import ./rules/progress { Progress }
@@ -28,6 +30,10 @@ tested claim @game.start == @shore.game.start and @game.platforms == @shore.game
 // Who the last pull stopped, if that was the last thing that the player did.
 var stops: Text? = none
 
+// The last one that was found, which the player may have left since.
+var last_dead_end: DeadEnd? = none
+
+live is_wedged = @game.is_wedged() or (@last_dead_end is some(found) and found.traps(@game))
 pub live filled_count = @game.platforms.count(it => filling(it, @game.board.statues) == :filled)
 pub live advised_rope: Side? = if @hint is some(:pull(side, _)) { side } else { none }
 pub live message = latest_news() else @shore.advice
@@ -35,12 +41,22 @@ pub live message = latest_news() else @shore.advice
 fn latest_news() -> Text? {
   if @game.is_won() { return "Every statue is home, and facing inland." }
   if @hint is some(hint) { return words.hint(hint) }
-  if @game.is_wedged() {
+  if @is_wedged {
     return "Wedged! No pull can mend this, so undo or start over."
   }
 
   news = [@stops, words.wrong_way(@game)].filter_map(line => line)
   if news.is_empty() { none } else { news.join(" ") }
+}
+
+// The search can take longer than a frame, so it's left to a worker, unless none can be loaded.
+task look_for_dead_end {
+  run while not @is_wedged and not @game.is_won()
+  restart on @game
+
+  current = @game
+  verdict = await worker.run(() => DeadEnd.of(current)) else DeadEnd.of(current)
+  if verdict is some(found) { @last_dead_end = found }
 }
 
 fn clear_news() {

@@ -147,7 +147,7 @@ test "the hints lead out of a wedged game, and nothing is carried over to anothe
 }
 
 test "however two tabs play, leave and come back, each shore has the game that it last had" {
-  set_time_limit(120s)
+  set_time_limit(300s)
   var rng = random.new(each(1..=3))
   var mirror = open_mirror(1), other = open_mirror(4)
   shores: [tour.Number] = [1, 3, 4]

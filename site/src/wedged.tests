@@ -1,5 +1,5 @@
 import test_tabs { wait }
-import ./player { message, open, pull }
+import ./player { choose, message, open, pull }
 
 with test_tabs
 
@@ -23,4 +23,31 @@ test "a game that needs 44 more pulls isn't wedged" {
   tab = open("/?shore=8")
   pull(tab, "LRRLR")
   expect message(tab) != wedged
+}
+
+test "the message stays through further pulls, and a hint takes its place" {
+  tab = open("/?shore=2")
+  pull(tab, "LL")
+  always(() => message(tab) == wedged, () => pull(tab, "RLRL"))
+  tab.click("Hint")
+  expect message(tab).starts_with("Undo ")
+}
+
+test "a dead end that's left before it has been noticed is never reported" {
+  tab = open("/?shore=2")
+  always(
+    () => message(tab) != wedged,
+    () => {
+      for key in ["left", "left", "z", "left", "s"] { tab.press(key) }
+      wait(2s)
+    },
+  )
+}
+
+test "a dead end on one shore says nothing of the same pulls on another" {
+  tab = open("/?shore=2")
+  pull(tab, "LL")
+  expect message(tab) == wedged
+  choose(tab, 3)
+  always(() => message(tab) != wedged, () => pull(tab, "LLR"))
 }

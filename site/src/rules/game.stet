@@ -36,6 +36,11 @@ pub spec fn can_win_within(board: Board, platforms: [Platform], pulls: Int) -> B
   any route: List<Side> { route.size <= pulls and route_wins(board, route, platforms) }
 }
 
+// No route wins, however long it is.
+pub spec fn is_hopeless(board: Board, platforms: [Platform]) -> Bool {
+  every route: List<Side> { not route_wins(board, route, platforms) }
+}
+
 // The board can be won in this many pulls, and in no fewer.
 pub spec fn is_fewest(board: Board, platforms: [Platform], pulls: Int) -> Bool {
   can_win_within(board, platforms, pulls) and not can_win_within(board, platforms, pulls - 1)
@@ -107,9 +112,7 @@ pub fn Game.pull(edit self, side: Side) -> ignorable Bool {
 // a statue on both sides away from its platform. Other positions can be hopeless too.
 pub fn Game.is_wedged(self) -> Bool {
   // Nobody is told to give up on a game that could still be won, however long the route.
-  claim if result {
-    every route: List<Side> { not route_wins(@board, route, @platforms) }
-  }
+  claim if result { is_hopeless(@board, @platforms) }
 
   // Nor is anyone left to go on pulling when neither rope moves a statue.
   claim if not @is_won() and is_at_a_standstill(@board) { result }

@@ -1,4 +1,4 @@
-// Looks ahead for routes, to give hints.
+// Looks ahead for routes, to give hints and to notice dead ends.
 import ./board { Board }
 import ./game {
   Game, Platform, are_all_filled, can_win_within, is_fewest, is_same_puzzle, route_wins,
@@ -11,19 +11,31 @@ part proofs/search
 // A position, with one of the shortest routes to it.
 pub data Visit { board: Board, route: List<Side> }
 
-// Every position within `max_pulls` of the board, the nearest first.
-pub fn explore(board: Board, max_pulls: Size) -> List<Visit> {
-  claim are_in_order(result, board, max_pulls)
+// Every position within `max_pulls` of the board, the nearest first. It gives up once it has found
+// more than `max_positions`.
+pub fn explore(
+  board: Board,
+  max_pulls: Size,
+  max_positions: Size = Size.max_items(),
+) -> List<Visit> {
+  claim are_in_order(result, board, max_pulls) and has_no_repeats(result)
   claim every route: List<Side> {
-    if route.size <= max_pulls { is_reached(result, board.played(route), route.size) }
+    if result.size <= max_positions and route.size <= max_pulls {
+      is_reached(result, board.played(route), route.size)
+    }
   }
+
+  // Among so few positions, none can be `max_pulls` away, so there are no more to find.
+  claim if result.size <= min(max_positions, max_pulls) { has_no_way_out(result) }
 
   var visits: List<Visit> = [Visit { board, route: [] }]
   var seen = Set<List<Statue>>.of([board.statues])
   var next = 0
-  while next < visits.size and visits[next].route.size < max_pulls {
+  while next < visits.size <= max_positions and visits[next].route.size < max_pulls {
     for at, side in Side.all {
       invariant are_in_order(visits, board, max_pulls) and is_searched_up_to(next, visits, seen)
+      invariant has_no_repeats(visits) and every visit in visits { seen.has(visit.board.statues) }
+      invariant every i, visit in visits { visit.route.size <= i }
       invariant every done in Side.all[..at] { is_followed(visits, visits[next], done) }
 
       after = visits[next].board.pulled(side)
@@ -36,7 +48,9 @@ pub fn explore(board: Board, max_pulls: Size) -> List<Visit> {
   }
 
   prove every route: List<Side> {
-    if route.size <= max_pulls { is_reached(visits, board.played(route), route.size) }
+    if visits.size <= max_positions and route.size <= max_pulls {
+      is_reached(visits, board.played(route), route.size)
+    }
   } by {
     no_route_is_missed(board, visits, route)
   }
@@ -53,6 +67,17 @@ spec fn are_in_order(visits: [Visit], board: Board, max_pulls: Int) -> Bool {
     and (every j in 0..visits.size {
       every i in 0..j { visits[i].route.size <= visits[j].route.size }
     })
+}
+
+spec fn has_no_repeats(visits: [Visit]) -> Bool {
+  visits.all_distinct(visit => visit.board.statues)
+}
+
+// Both ropes lead from each visit to one of the visits.
+pub spec fn has_no_way_out(visits: [Visit]) -> Bool {
+  every visit in visits {
+    is_followed(visits, visit, :left) and is_followed(visits, visit, :right)
+  }
 }
 
 // The position is among the visits, by a route of no more than `pulls`.

@@ -1,0 +1,27 @@
+import ./atlas
+import ./routes
+
+fn after(number: atlas.Number, letters: Str) -> Game {
+  var game = atlas.shore(number).game
+  for side in routes.pulls(letters) { expect game.pull(side) }
+  game
+}
+
+test "a dead end is found if its positions just fit the limit, counting the present one" {
+  (number, letters, positions) =
+    each((2, "LL", 2), (6, "RLRR", 6), (8, "LRL", 104), (13, "RLL", 1090))
+  game = after(number, letters)
+  expect DeadEnd.of(game, max_positions: positions) is not none
+  expect DeadEnd.of(game, max_positions: positions - 1) is none
+}
+
+// These have 1,959 positions and 2,036.
+test "the search gives up at its limit" {
+  expect DeadEnd.of(after(352, "RR")) is not none
+  expect DeadEnd.of(after(344, "LRLR")) is none
+}
+
+test "a game that's won, or that's 44 pulls from a win, is no dead end" {
+  expect DeadEnd.of(after(2, "RLRRR")) is none
+  expect DeadEnd.of(after(8, "LRRLR")) is none
+}
