@@ -1,20 +1,27 @@
 // These read the canvas back. The places in them are worked out by hand from the shores' maps.
 import test_tabs { BoundingBox, BrowserTab, TestColor, css, open_tab, wait }
 import ./player { pull, score }
+import ./rules/atlas
 import ./rules/tour
 
 with test_tabs
 
 data Viewer { tab: BrowserTab, camera: Camera }
 
-fn open_shore(number: tour.Number, is_overhead: Bool) -> Viewer {
+fn open_shore(
+  number: atlas.Number,
+  is_overhead: Bool,
+  width: Int = 1000,
+  height: Int = 700,
+  pixel_ratio: F64 = 1.0,
+) -> Viewer {
   tab = open_tab("/?shore={number}")
-  tab.resize(1000, 700)
+  tab.resize(width, height, pixel_ratio: pixel_ratio)
   tab.set_frame_rate(10)
   if is_overhead { tab.click("View from above") }
   wait(700ms)
   box = tab.bounding_box(css("canvas"))
-  bounds = Field(tour.shore(number).game.board.ground).bounds
+  bounds = Field(atlas.shore(number).game.board.ground).bounds
   Viewer {
     tab,
     camera: Camera.fitting(bounds, box.width, box.height, if is_overhead { 1.0 } else { 0.0 }),
@@ -136,6 +143,35 @@ test "pressing the tip of a mark pulls its rope, though it's inside the other ro
   expect view.rope_color(1.0, 5.3, z: 0.0) == Side.right
   view.click(1.0, 5.3)
   expect score(view.tab).starts_with("4 pulls,")
+}
+
+// No stone has a color so strong.
+fn Viewer.shows_rope_at(self, pixel: Pixel, side: Side) -> Bool {
+  TestColor { r, g, b, .. } = @tab.color_at(css("canvas"), pixel.x, pixel.y)
+  if side == :left { r > 2 * g and r > 3 * b } else { b > 2 * r and 2 * b > 3 * g }
+}
+
+// L and R both have an upright stroke, a little to the left of their middle.
+fn Viewer.shows_letter(self, center: Pixel, side: Side) -> Bool {
+  List.filled_by(12, i => -0.012 * F64(i)).any(x => {
+    [-0.06, 0.05].all(y => @shows_rope_at(center + Pixel { x, y } * @camera.scale, side))
+  })
+}
+
+test "the Elder's R shows through it at the start of shore 12" {
+  view = open_shore(12, false, width: 1280, height: 800)
+  expect view.shows_letter(view.pixel(13.0, 5.0), :right)
+}
+
+test "the Child's L shows through it at the start of shore 77, on a phone" {
+  view = open_shore(77, false, width: 390, height: 800)
+  expect view.shows_letter(view.pixel(15.0, 3.67), :left)
+}
+
+test "both statues show both pegs at the start of shore 1" {
+  view = open_shore(1, false)
+  expect view.rope_color(1.0, 1.0) == Side.left and view.rope_color(0.0, 2.0) == Side.right
+  expect view.rope_color(9.0, 1.0) == Side.left and view.rope_color(7.0, 3.0) == Side.right
 }
 
 fn expect_field_is_clear(tab: BrowserTab, bounds: space.Bounds, is_from_above: Bool) {
