@@ -2,7 +2,10 @@
 import test_tabs { BoundingBox, BrowserTab, TestColor, css, open_tab, wait }
 import ./player { pull, score }
 import ./rules/atlas
+import ./rules/board { Board }
+import ./rules/routes
 import ./rules/tour
+import ./scene/space { base_of, middle, place_of }
 
 with test_tabs
 
@@ -172,6 +175,46 @@ test "both statues show both pegs at the start of shore 1" {
   view = open_shore(1, false)
   expect view.rope_color(1.0, 1.0) == Side.left and view.rope_color(0.0, 2.0) == Side.right
   expect view.rope_color(9.0, 1.0) == Side.left and view.rope_color(7.0, 3.0) == Side.right
+}
+
+// A rock, a cross or another mark may lie over some of an edge, but not over a third of it.
+fn Viewer.shows_edge(self, from: Vector, to: Vector, side: Side) -> Bool {
+  [0, 1, 2].all(third => {
+    List
+      .filled_by(8, i => from.toward(to, (F64(8 * third + i) + 0.5) / 24.0))
+      .any(place => @shows_rope_at(@camera.project(place), side))
+  })
+}
+
+fn Viewer.expect_marks_and_pegs(self, board: Board) {
+  crossed = Side.all.flat_map(side => board.statues.flat_map(it => board.crossings(it, side)))
+  for statue in board.statues {
+    for side in Side.all {
+      peg = @camera.project(place_of(statue.corner(side)) + Vector { z: 0.17 })
+      expect crossed.has(statue.corner(side)) or @shows_rope_at(peg, side)
+      if board.outcome(statue, side) != :turns { continue }
+
+      landing = base_of(statue.pivoted(side))
+      expect @shows_letter(@camera.project(middle(landing)), side)
+      corners = landing.map(corner => corner + (middle(landing) - corner).unit() * 0.1)
+      for i in 0..3 { expect @shows_edge(corners[i], corners[(i + 1) % 3], side) }
+    }
+  }
+}
+
+// Between them, these have every size of statue, twins, threes, and each time of day.
+test "all along a route, each letter, outline and peg can be seen, whoever stands in front of it" {
+  set_time_limit(120s)
+  number: tour.Number = each(1, 7, 8, 10, 12)
+  view = open_shore(number, each(false, true), pixel_ratio: 2.0)
+  view.tab.set_reduced_motion(true)
+  var position = tour.shore(number).game.board
+  for side in routes.best_route(number) {
+    view.expect_marks_and_pegs(position)
+    view.tab.press(side.name)
+    position = position.pulled(side)
+    wait(100ms)
+  }
 }
 
 fn expect_field_is_clear(tab: BrowserTab, bounds: space.Bounds, is_from_above: Bool) {
