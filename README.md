@@ -39,6 +39,8 @@ off. Par is the fewest pulls possible, and earns three stars. Hints and undoing 
   It also shows, within a second, whenever pulls can lead to at most 2,000 positions and none of them
   wins. That counts the present position, and tells twins apart. Larger hopeless games may go
   unnoticed. A hint takes the message's place.
+- Where a statue stands in front of a lettered mark or a peg, the letter and outline, or the peg, show
+  through it with a pale edge.
 
 ## The rules
 
@@ -96,6 +98,7 @@ These are only tested:
 - The address leads back to the shore that's being played, however that was reached.
 - A press on the ground pulls the rope whose mark is there. That's tried all over 24 shores, in every
   position within six pulls.
+- Each letter, outline and peg shows on the canvas, all along five shores' best routes, in both views.
 - The field is large enough to read, and the header and controls are clear of it, in forty sizes of
   window from 320 by 256 up.
 

@@ -186,12 +186,19 @@ fn Viewer.shows_edge(self, from: Vector, to: Vector, side: Side) -> Bool {
   })
 }
 
+// A rope may pass over a peg, so its top is read in three places.
+fn Viewer.shows_peg(self, foot: Vector, side: Side) -> Bool {
+  [(-0.05, -0.03), (0.05, -0.03), (0.0, 0.05)].any(((x, y)) => {
+    @shows_rope_at(@camera.project(foot + Vector { x, y, z: 0.17 }), side)
+  })
+}
+
 fn Viewer.expect_marks_and_pegs(self, board: Board) {
+  // A cross may stand on a peg where two swings meet.
   crossed = Side.all.flat_map(side => board.statues.flat_map(it => board.crossings(it, side)))
   for statue in board.statues {
     for side in Side.all {
-      peg = @camera.project(place_of(statue.corner(side)) + Vector { z: 0.17 })
-      expect crossed.has(statue.corner(side)) or @shows_rope_at(peg, side)
+      expect crossed.has(statue.corner(side)) or @shows_peg(place_of(statue.corner(side)), side)
       if board.outcome(statue, side) != :turns { continue }
 
       landing = base_of(statue.pivoted(side))

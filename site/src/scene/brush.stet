@@ -2,7 +2,7 @@
 import browser
 import math { tau }
 import ./camera { Camera }
-import ./color { Color, Palette }
+import ./color { Color, Palette, white }
 import ./space { Vector }
 
 pub data Brush { pen: CanvasRenderingContext2D, camera: Camera, palette: Palette }
@@ -69,11 +69,28 @@ pub fn Brush.dashed(self, length: F64, draw: fn()) {
   @pen.set_line_dash(List<F64>())
 }
 
-pub fn Brush.label(self, text: Str, center: Vector, size: F64, color: Color) {
+// Whatever `draw` makes shows only inside some shapes, which must all be wound the same way.
+pub fn Brush.within(self, shapes: [List<Vector>], draw: fn()) {
+  @pen.save()
+  @pen.begin_path()
+  for corners in shapes { @trace(corners) }
+  @pen.clip()
+  draw()
+  @pen.restore()
+}
+
+// `halo` is the width of a white line that goes round the letters, under their edges.
+pub fn Brush.label(self, text: Str, center: Vector, size: F64, color: Color, halo: F64? = none) {
   pixel = @camera.project(center)
   @pen.font = "bold {(size * @camera.scale).to_fixed(1)}px system-ui, sans-serif"
   @pen.text_align = :center
   @pen.text_baseline = :middle
+  if halo is some(width) {
+    @pen.stroke_style = white.css()
+    @pen.line_width = width * @camera.scale
+    @pen.stroke_text(text, pixel.x, pixel.y)
+  }
+
   @pen.fill_style = color.css()
   @pen.fill_text(text, pixel.x, pixel.y)
 }

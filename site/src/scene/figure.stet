@@ -15,7 +15,7 @@ pub table name(width: Width) -> Str {
   3 => "Elder"
 }
 
-// Each pivot corner has a peg in its rope's color, and a stripe that runs from there to the toe.
+// A stripe in each rope's color runs from its pivot corner to the toe.
 fn plinth(carver: Carver, width: Width) -> List<Solid> {
   base = own_base(width)
   top = base.map(corner => corner * (1.0 - 0.12 / F64(width)) + Vector { z: plinth_height })
@@ -26,14 +26,14 @@ fn plinth(carver: Carver, width: Width) -> List<Solid> {
     parts.push(Solid { faces: [face(stripe, Vector {}, of_rope(side) * 1.15)] })
   }
 
-  for side in Side.all {
-    rim = List.filled_by(8, i => own_corner(width, side) + around(F64(i) * tau / 8.0, 0.1))
-    parts.push(
-      loft([rim, rim.map(it => it + Vector { z: plinth_height * 1.3 })], of_rope(side) * 1.2)
-    )
-  }
-
   parts
+}
+
+pub fn pegs(width: Width) -> List<Solid> {
+  Side.all.map(side => {
+    rim = List.filled_by(8, i => own_corner(width, side) + around(F64(i) * tau / 8.0, 0.1))
+    loft([rim, rim.map(it => it + Vector { z: plinth_height * 1.3 })], of_rope(side) * 1.2)
+  })
 }
 
 // Long fingers meet over the belly, and a belt crosses the back.
@@ -126,7 +126,7 @@ pub data Figure { body: List<Solid>, head: Solid, features: List<Feature>, topkn
 pub fn Figure.new(width: Width, is_awake: Bool) -> Figure {
   carver = Carver(width)
   Figure {
-    body: plinth(carver, width) + torso(carver),
+    body: plinth(carver, width) + pegs(width) + torso(carver),
     head: head(carver),
     features: features(carver, is_awake),
     topknot: topknot(carver, width),

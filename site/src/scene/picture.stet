@@ -6,12 +6,12 @@ import ../rules/statue { Statue }
 import ./brush { Brush }
 import ./color { white }
 import ./field { Field, draw_platform }
-import ./figure { Figure }
+import ./figure { Figure, pegs }
 import ./headland
 import ./motion { Motion }
 import ./preview
 import ./seascape
-import ./solid { Solid, draw_with_shadows }
+import ./solid { Solid, draw_with_shadows, silhouette }
 import ./space { Vector, around, base_of }
 import ./stance { Stance }
 import ./teams { Team }
@@ -94,15 +94,33 @@ fn draw_marks_in_air(brush: Brush, frame: Frame) {
 data Prop { y: F64, solids: List<Solid> }
 
 fn draw_stones(brush: Brush, field: Field, frame: Frame, actors: [Actor]) {
-  var props = field.inner_rocks.map(rock => Prop { y: rock.place.y, solids: [rock.solid] })
-  for actor in actors {
+  rocks = field.inner_rocks.map(rock => Prop { y: rock.place.y, solids: [rock.solid] })
+  statues = actors.map(actor => {
     is_home = frame.game.platforms.any(platform => actor.resting == platform)
     figure = Figure(actor.stance.width, is_home)
-    props.push(Prop { y: actor.stance.center().y, solids: figure.blocks(actor.stance, brush) })
-  }
+    Prop { y: actor.stance.center().y, solids: figure.blocks(actor.stance, brush) }
+  })
 
-  props.sort_by(prop => prop.y)
-  draw_with_shadows(brush, props.flat_map(prop => prop.solids))
+  draw_with_shadows(
+    brush,
+    (rocks + statues).sorted_by(prop => prop.y).flat_map(prop => prop.solids),
+  )
+
+  // The marks and the pegs are drawn again on the statues, so that they show through.
+  brush.within(statues.flat_map(prop => silhouette(brush, prop.solids)), () => {
+    if frame.motion is none and not frame.game.is_won() {
+      preview.draw_hidden_marks(brush, frame.game.board)
+    }
+
+    for actor in actors { draw_hidden_pegs(brush, actor.stance) }
+  })
+}
+
+fn draw_hidden_pegs(brush: Brush, stance: Stance) {
+  for peg in pegs(stance.width).map(it => stance.solid(it)) {
+    for corners in silhouette(brush, [peg]) { brush.outline(corners, white, 0.05, opacity: 0.7) }
+    peg.draw(brush)
+  }
 }
 
 // Dust rises round the corners that come down.

@@ -49,9 +49,13 @@ pub fn draw_swing(brush: Brush, statue: Statue, side: Side, opacity: F64 = 1.0) 
   brush.outline(fan, of_rope(side), 0.035, opacity: opacity)
 }
 
-fn draw_landing(brush: Brush, landed: Statue, side: Side, is_clear: Bool) {
+fn mark_corners(landed: Statue) -> List<Vector> {
   center = middle(base_of(landed))
-  corners = base_of(landed).map(corner => corner + (center - corner).unit() * 0.1)
+  base_of(landed).map(corner => corner + (center - corner).unit() * 0.1)
+}
+
+fn draw_landing(brush: Brush, landed: Statue, side: Side, is_clear: Bool) {
+  corners = mark_corners(landed)
   color = of_rope(side)
   if not is_clear {
     brush.dashed(0.09, () => brush.outline(corners, color, 0.025, opacity: 0.6))
@@ -68,7 +72,29 @@ fn draw_landing(brush: Brush, landed: Statue, side: Side, is_clear: Bool) {
     [toe, toe + (corners[0] - toe).unit() * tip, toe + (corners[1] - toe).unit() * tip],
     color,
   )
-  brush.label(if side == :left { "L" } else { "R" }, center, 0.2 + 0.08 * F64(landed.width), color)
+  draw_letter(brush, landed, side)
+}
+
+fn draw_letter(brush: Brush, landed: Statue, side: Side, halo: F64? = none) {
+  (letter, size) = (if side == :left { "L" } else { "R" }, 0.2 + 0.08 * F64(landed.width))
+  brush.label(letter, middle(base_of(landed)), size, of_rope(side), halo: halo)
+}
+
+// The lettered marks as they show through stone, where a rope's color needs a pale edge to be read.
+// The letters come last, so that no other mark's outline cuts through one.
+pub fn draw_hidden_marks(brush: Brush, board: Board) {
+  marks = Side.all.flat_map(side => {
+    board.statues
+      .filter(it => board.outcome(it, side) == :turns)
+      .map(it => (it.pivoted(side), side))
+  })
+
+  for (landed, _) in marks {
+    brush.outline(mark_corners(landed), white, 0.07, opacity: 0.6)
+  }
+
+  for (landed, side) in marks { brush.outline(mark_corners(landed), of_rope(side), 0.03) }
+  for (landed, side) in marks { draw_letter(brush, landed, side, halo: 0.08) }
 }
 
 // Puts a cross on the first thing that each stopped statue would meet.

@@ -39,7 +39,14 @@ pub fn draw_with_shadows(brush: Brush, solids: [Solid]) {
   for solid in solids { solid.draw(brush) }
 }
 
-fn Solid.draw(self, brush: Brush) {
+// The faces that are turned toward the viewer, which together hide all that the solids do.
+pub fn silhouette(brush: Brush, solids: [Solid]) -> List<List<Vector>> {
+  solids.flat_map(
+    solid => solid.faces.filter(it => brush.camera.sees(it.normal)).map(it => it.corners)
+  )
+}
+
+pub fn Solid.draw(self, brush: Brush) {
   for face in @faces {
     if not brush.camera.sees(face.normal) { continue }
     color = brush.palette.lit(face.color, face.normal)
