@@ -187,3 +187,21 @@ test "an address leads to the shore that's pinned for its number" {
     expect picture(tab) == words.picture(atlas.shore(number).game)
   }
 }
+
+fn uncharted_wins(tab: BrowserTab) -> List<Text> { tab.texts(css(".uncharted button")) }
+
+test "Shores lists wins on uncharted shores, and choosing one goes there" {
+  set_time_limit(120s)
+  tab = open("/?shore=77")
+  pull(tab, "LLRRRLLRRRRRLLL")
+  tab.visit("/?shore=13")
+  pull(tab, "RLRLRRLLRRRR")
+  tab.click("Shores")
+  expect uncharted_wins(tab) == ["13 best 12", "77 best 15"] and tab.is_visible("0 of 36 stars")
+
+  tab.click("77 best 15")
+  expect tab.texts(css("h1")) == ["77. Heron Cove"] and tab.count(role(:dialog)) == 0
+  pull(tab, "LLRRLLRRRRRL")
+  tab.click("Shores")
+  expect uncharted_wins(tab) == ["13 best 12", "77 best 12"]
+}
