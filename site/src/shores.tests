@@ -1,3 +1,4 @@
+import random
 import test_tabs { BrowserTab, css, open_blank_tab, open_tab, role, wait }
 import ./player { message, open, picture, pull, score }
 import ./rules/routes
@@ -204,4 +205,34 @@ test "Shores lists wins on uncharted shores, and choosing one goes there" {
   pull(tab, "LLRRLLRRRRRL")
   tab.click("Shores")
   expect uncharted_wins(tab) == ["13 best 12", "77 best 12"]
+}
+
+test "whichever shores have been won, Shores shows each best once, in order of number" {
+  set_time_limit(120s)
+  var rng = random.new(1), won = List.filled_by(atlas.count, i => i + 1)
+  rng.shuffle(edit won)
+  won.truncate(each(0, 1, 150, atlas.count))
+
+  // Each best is different, and is long enough to earn one star.
+  bests = won.map(number => "[{number},{number + 30}]").join(",")
+  tab = open("/")
+  tab.store(:local, "progress", "\{\"fewest_pulls\":[{bests}]}")
+  tab.click("Shores")
+
+  won.sort()
+  (charted, beyond) = (won.filter(it => it <= 12), won.filter(it => it > 12))
+  expect tab.texts(css(".tile small", showing: "best"))
+    == charted.map(it => "best {it + 30}, par {tour.par(it)}")
+  expect uncharted_wins(tab) == beyond.map(it => "{it} best {it + 30}")
+  expect tab.is_visible(css(".uncharted")) == not beyond.is_empty()
+  expect tab.is_visible("{charted.size} of 36 stars")
+  tab.resize(320, 568)
+  expect not tab.overflows_horizontally(role(:dialog))
+}
+
+test "wins on the twelve, or on a shore that doesn't exist, make no list of uncharted ones" {
+  tab = open("/")
+  tab.store(:local, "progress", `{"fewest_pulls":[[12,15],[1000,9],[-4,9]]}`)
+  tab.click("Shores")
+  expect tab.is_visible("3 of 36 stars") and tab.count(css(".uncharted")) == 0
 }
