@@ -41,6 +41,8 @@ off. Par is the fewest pulls possible, and earns three stars. Hints and undoing 
   unnoticed. A hint takes the message's place.
 - Where a statue stands in front of a lettered mark or a peg, the letter and outline, or the peg, show
   through it with a pale edge.
+- Under the twelve, Shores lists each uncharted shore that you've won, in order of number, with your
+  best. Choosing one goes there. They add nothing to the 36 stars, and with none there's no list.
 
 ## The rules
 
@@ -71,6 +73,7 @@ These are proved, for any number of statues and any rocks:
   the shore's par is right and each Undo takes back one pull.
 - A best is only recorded for a game that's won, and is that game's count of pulls. Recording it never
   makes a shore's best worse, or changes another shore's.
+- The list of uncharted wins has just the uncharted shores that have a best, with that best, in order.
 
 The proofs say nothing of a call that never ends, or that panics, as one would if a statue were 1,000
 steps from the origin. They take it as given where a base's corners are, and which grid points it
@@ -88,9 +91,9 @@ These are only tested:
   of pulls, and by a winning route that came from a separate program.
 - Undo takes back one pull at a time, however many there have been, and neither it nor Redo brings in
   another shore's game. They're compared with a plain model, on drawn steps.
-- The page: its counts, messages, stars, keys and saving, and that a best goes to the shore that's
-  being played. On the canvas, tests read back pegs, rocks, platforms and marks at some chosen places,
-  and see that the pivot stays still during a pull.
+- The page: its counts, messages, stars, lists, keys and saving, and that a best goes to the shore
+  that's being played. On the canvas, tests read back pegs, rocks, platforms and marks at some chosen
+  places, and see that the pivot stays still during a pull.
 - The right pulls are written to storage and read back, and coming back changes no best. Two tabs are
   compared with a plain model, and storage is tried full and damaged.
 - That limit is tried at 1,959 positions and at 2,036. A dead end that was found on one shore isn't
@@ -129,4 +132,5 @@ The scenery was checked by eye. Nobody has listened to the sounds.
   views and controls.
 
 Of Stet's own parts, it uses the look, icons, dialog, tooltips, shortcuts and extra/undo. It leaves
-out toasts, since each message is about the position and has to stay until the next pull.
+out toasts, since each message is about the position and has to stay until the next pull. It
+leaves out extra/data_table too, since the uncharted wins are a grid of buttons, with no columns.

@@ -16,6 +16,7 @@ ol {
 }
 
 li { display: grid; margin: 0 }
+li [aria-current] { box-shadow: 0 0 0 3px var(--gold) }
 
 .tile {
   display: grid;
@@ -34,9 +35,12 @@ li { display: grid; margin: 0 }
 .dusk { --sky: #8a6596; --haze: #ffad70; --sea: #54508c }
 
 .tile:hover { filter: brightness(1.15) }
-.tile[aria-current] { box-shadow: 0 0 0 3px var(--gold) }
 .tile .number { margin-bottom: 0.6rem; color: var(--basalt); font: 700 1.5rem/1.2 var(--font-heading); text-align: start }
 .tile small { display: flex; flex-wrap: wrap; align-items: center; gap: 0 0.4rem; color: inherit }
+
+.uncharted h3 { margin: 0 0 0.6rem; font: 700 1.15rem var(--font-heading) }
+.uncharted ol { grid-template-columns: repeat(auto-fill, minmax(6.5rem, 1fr)); margin: 0 }
+.uncharted button { padding-inline: 0.25rem }
 
 @media (width < 760px) {
   ol { grid-template-columns: repeat(2, minmax(0, 1fr)) }

@@ -32,6 +32,7 @@ pub view Shores(on.close) {
         <Icon name={icons.sailboat}/>"Sail to an uncharted shore"
       </button>
     </footer>
+    <UnchartedWins on.choose={choose(value)}/>
   </Dialog>
 }
 
@@ -52,4 +53,27 @@ view Tile(number: tour.Number, on.choose) {
       "par {@shore.par}"
     </small>
   </button>
+}
+
+// A shore takes a search to make, so this shows only what's saved, and no par or stars.
+view UnchartedWins(on.choose: atlas.Number) {
+  live wins = play.progress.uncharted_wins()
+
+  if not @wins.is_empty() {
+    <section class="uncharted">
+      <h3>"Uncharted shores that you've won"</h3>
+      <ol>
+        for win in @wins {
+          <li>
+            <button
+              aria-current={if win.shore == play.number { "true" } else { none }}
+              on.click={on.choose(win.shore)}
+            >
+              <strong>"{win.shore}"</strong>" "<small>"best {win.best}"</small>
+            </button>
+          </li>
+        }
+      </ol>
+    </section>
+  }
 }

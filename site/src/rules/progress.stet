@@ -1,5 +1,6 @@
-// The player's best result on each shore of the tour.
+// The player's best result on each shore.
 import json { Json }
+import ./atlas
 import ./game { Game }
 import ./tour
 
@@ -35,6 +36,24 @@ pub fn Progress.next_shore(self) -> tour.Number {
   }
 
   tour.count
+}
+
+pub data Win { key shore: atlas.Number, best: Int }
+
+pub fn Progress.uncharted_wins(self) -> List<Win> {
+  claim every win in result { win.shore > tour.count and @best(win.shore) == win.best }
+  claim every shore in tour.count + 1..=atlas.count {
+    if @best(shore) is some(best) { result.has(Win { shore, best }) }
+  }
+
+  claim every i in 1..result.size { result[i - 1].shore < result[i].shore }
+
+  var wins = List<Win>()
+  for shore in tour.count + 1..=atlas.count {
+    if @best(shore) is some(best) { wins.push(Win { shore, best }) }
+  }
+
+  wins
 }
 
 pub fn Progress.stars_on(self, shore: tour.Number) -> Int {
