@@ -1,5 +1,6 @@
 import test_tabs { BoundingBox, BrowserTab, css }
 import ./player { open, pull, score }
+import ./rules/routes
 import ./scene/camera { Camera }
 import ./scene/field { Field }
 import ./scene/space { Vector, base_of, bounds_of }
@@ -41,4 +42,40 @@ test "on a small phone, the result leaves the ending in sight, and each button c
   tab.click("Undo")
   tab.click("Next shore")
   expect tab.texts(css("h1")) == ["2. About Face"]
+}
+
+fn expect_result_is_in_reach(tab: BrowserTab, width: Int, height: Int) {
+  boxes = tab.bounding_boxes(css(".result h2, .result p, .result button, .deck button"))
+  for i, box in boxes {
+    expect not boxes[..i].any(other => other.overlaps(box))
+    expect box.x >= 0.0 and box.x + box.width <= F64(width)
+
+    // A shorter window scrolls, as it does during play.
+    if height >= (if width < 540 { 480 } else { 320 }) {
+      expect box.y >= 0.0 and box.y + box.height <= F64(height)
+    }
+  }
+
+  // These fail if something else would take the press.
+  tab.hover(css(".result .primary"))
+  tab.hover("Undo")
+}
+
+// Shore 2's platforms lie far inland, and a win over par on shore 12 has the longest words.
+test "in any window and either view, the result covers no statue, platform or control" {
+  set_time_limit(300s)
+  (number, letters) = each((2, "RLRRR"), (12, "RLLLRLRLRLRRRRRLLRRRR"))
+  is_overhead = each(false, true)
+  tab = open("/?shore={number}")
+  tab.set_reduced_motion(true)
+  if is_overhead { tab.press("v") }
+  for side in routes.pulls(letters) { tab.press(side.name) }
+  for width in [320, 390, 539, 540, 568, 620, 900, 1099, 1100, 1920] {
+    for height in [256, 320, 480, 800] {
+      tab.resize(width, height)
+      card = tab.bounding_box(css(".result"))
+      expect not ending(tab, number, is_overhead).any(box => box.overlaps(card))
+      expect_result_is_in_reach(tab, width, height)
+    }
+  }
 }
