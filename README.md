@@ -43,6 +43,9 @@ off. Par is the fewest pulls possible, and earns three stars. Hints and undoing 
   through it with a pale edge.
 - Under the twelve, Shores lists each uncharted shore that you've won, in order of number, with your
   best. Choosing one goes there. They add nothing to the 36 stars, and with none there's no list.
+- The result comes up under the picture, in the message's place, so it covers no statue or platform. In
+  a window less than 1,100 pixels wide, it takes the place of the two ropes' buttons too. A window
+  that's too short for both the picture and the controls scrolls to it.
 
 ## The rules
 
@@ -103,7 +106,8 @@ These are only tested:
   position within six pulls.
 - Each letter, outline and peg shows on the canvas, all along five shores' best routes, in both views.
 - The field is large enough to read, and the header and controls are clear of it, in forty sizes of
-  window from 320 by 256 up.
+  window from 320 by 256 up. In as many, the result is clear of the statues, their platforms and the
+  controls.
 
 The scenery was checked by eye. Nobody has listened to the sounds.
 

@@ -118,6 +118,12 @@
 .stage nav button:hover { background: rgb(20 26 48 / 0.75) }
 .stage nav [aria-pressed="true"] { color: var(--gold) }
 
+/* The ropes are no use once the game is won, so they give the result the room that it needs. */
+@media (width < 1100px) {
+  .deck.has-result { grid-template-areas: "message message message" "tools tools tools" }
+  .has-result .rope { display: none }
+}
+
 @media (width < 900px), (height < 480px) {
   .stage h1 { font-size: 1.4rem }
   .score strong { font-size: 1.1rem }
@@ -154,4 +160,7 @@
     grid-template: "message message" minmax(3.9rem, auto) "left right" auto "tools tools" auto / 1fr 1fr;
     gap: 0.5rem 0.6rem;
   }
+
+  /* That's the height of the message, the ropes and the gap between them. */
+  .deck.has-result { grid-template: "message" minmax(8.4rem, auto) "tools" auto / minmax(0, 1fr) }
 }

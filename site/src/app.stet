@@ -5,7 +5,6 @@ import ./deck { Deck }
 import ./help { Help }
 import ./keys
 import ./play
-import ./result { Result }
 import ./shores { Shores }
 import ./sound
 import ./stage { Stage }
@@ -23,11 +22,8 @@ view Page() {
         <Score/>
         <Menu/>
       </header>
-      if play.game.is_won() and not play.reel.is_playing() {
-        <Result on.browse={@popup = :shores}/>
-      }
     </div>
-    <Deck/>
+    <Deck on.browse={@popup = :shores}/>
     if @popup == :shores { <Shores on.close={@popup = none}/> }
     if @popup == :help { <Help on.close={@popup = none}/> }
     <Tooltips/>

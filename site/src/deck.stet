@@ -1,15 +1,19 @@
 // The controls under the picture.
 import icons { Icon }
 import ./play
+import ./result { Result }
 import ./rules/grid { Side }
 
 // The rope whose button the pointer is over.
 pub var hovered_rope: Side? = none
 
-pub view Deck() {
-  <footer class="deck">
+pub view Deck(on.browse) {
+  live has_result = play.game.is_won() and not play.reel.is_playing()
+
+  <footer class="deck" class.has-result={@has_result}>
     <RopeButton side={:left}/>
-    <p role="status" class.is-hint={play.hint is not none}>{play.message}</p>
+    <p role="status" class.is-hint={play.hint is not none} class.sr-only={@has_result}>{play.message}</p>
+    if @has_result { <Result on.browse={on.browse()}/> }
     <div class="tools">
       <button
         class="ghost"

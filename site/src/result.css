@@ -1,26 +1,29 @@
+/* It's no taller than what it replaces, so that the picture keeps its size. */
 .result {
-  position: absolute;
-  inset: auto 0.75rem 0.75rem;
+  grid-area: message;
   display: flex;
   flex-wrap: wrap;
   justify-content: center;
   align-items: center;
-  gap: 0.6rem 2rem;
-  width: fit-content;
-  margin-inline: auto;
-  padding: 0.8rem 1.4rem;
-  border-radius: 16px;
-  background: rgb(36 29 26 / 0.94);
-  box-shadow: 0 8px 30px rgb(0 0 0 / 0.35);
+  gap: 0.6rem 1.25rem;
 }
 
-h2 { display: flex; align-items: center; gap: 0.6rem; margin: 0; font: 700 1.5rem var(--font-heading) }
-p { margin: 0.15rem 0 0 }
+h2 { display: flex; align-items: center; gap: 0.5rem; margin: 0; font: 700 1.25rem/1.2 var(--font-heading) }
+p { margin: 0 }
+
+@media (width < 620px) {
+  h2 { font-size: 1.1rem }
+}
+
+@media (width < 540px) {
+  .result { flex-direction: column; text-align: center }
+  h2 { justify-content: center }
+}
 
 @media (prefers-reduced-motion: no-preference) {
-  .result { animation: rise 0.4s ease-out }
+  .result { animation: appear 0.4s ease-out }
 }
 
-@keyframes rise {
-  from { opacity: 0; translate: 0 1rem }
+@keyframes appear {
+  from { opacity: 0 }
 }

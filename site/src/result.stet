@@ -1,4 +1,4 @@
-// The card that comes up once every statue is home.
+// The card that takes the message's place once every statue is home.
 import ./play
 import ./rules/atlas
 import ./rules/progress
