@@ -54,6 +54,7 @@ pub fn DeadEnd.traps(self, game: Game) -> Bool {
     and game.board.ground == @ground
 }
 
+// No position is visited twice, so the search gives up only if there really are too many.
 proof fn no_shorter_list_has_them(visits: [Visit]) {
   require visits.all_distinct(visit => visit.board.statues)
   claim every positions: List<Position> {
@@ -65,6 +66,7 @@ proof fn no_shorter_list_has_them(visits: [Visit]) {
   }
 }
 
+// A route can't leave the visits, so it can't win unless one of them does.
 proof fn no_visit_can_win(visits: [Visit], platforms: [Platform]) {
   require has_no_way_out(visits)
   require every visit in visits { not are_all_filled(platforms, visit.board.statues) }

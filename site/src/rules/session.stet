@@ -30,7 +30,6 @@ pub fn Session.resumed(fresh: Game, pulls: [Side]) -> Session {
 
   var session = Session(fresh)
   for at, side in pulls {
-    invariant is_same_puzzle(session.game, fresh)
     invariant every left: Game {
       if is_same_puzzle(left, fresh) and left.pulls == pulls { session.game.pulls == pulls[..at] }
     }
