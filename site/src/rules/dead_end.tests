@@ -1,4 +1,5 @@
 import ./atlas
+import ./grid { Point }
 import ./routes
 
 fn after(number: atlas.Number, letters: Str) -> Game {
@@ -24,4 +25,19 @@ test "the search gives up at its limit" {
 test "a game that's won, or that's 44 pulls from a win, is no dead end" {
   expect DeadEnd.of(after(2, "RLRRR")) is none
   expect DeadEnd.of(after(8, "LRRLR")) is none
+}
+
+test "a dead end doesn't trap the same statues among other rocks, or with other platforms" {
+  lost = after(2, "LL")
+  found = DeadEnd.of(lost) else panic("the dead end wasn't found")
+  expect found.traps(lost)
+  expect not found.traps(Game(lost.board, after(1, "").platforms))
+
+  var open = Set<Point>()
+  for point in lost.board.ground {
+    for next in point.neighbors() { open.add(next) }
+  }
+
+  roomier = Board.of(Frozen.of(open), lost.board.statues) else panic("the statues don't fit")
+  expect not found.traps(Game(roomier, lost.platforms))
 }
