@@ -109,7 +109,8 @@ These are only tested:
   window from 320 by 256 up. In as many, the result is clear of the statues, their platforms and the
   controls.
 
-The scenery was checked by eye. Nobody has listened to the sounds.
+The scenery was checked by eye. The page's speed was checked by hand, and so was a page that Back wakes
+without loading it, which the tests' browser never does. Nobody has listened to the sounds.
 
 ## Where the brief was silent
 

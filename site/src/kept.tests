@@ -119,3 +119,13 @@ test "a game that couldn't be saved leaves no older one to come back, and is sav
   onlooker.reload()
   expect score(onlooker).starts_with("3 pulls,")
 }
+
+test "going Back finds the game as a later page left it" {
+  tab = open("/?shore=12")
+  pull(tab, "L")
+  tab.visit("/?shore=3")
+  choose(tab, 12)
+  pull(tab, "R")
+  tab.back()
+  expect score(tab).starts_with("2 pulls, par 15 ")
+}

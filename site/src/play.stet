@@ -82,6 +82,14 @@ pub fn go_to(shore_number: atlas.Number) {
   clear_news()
 }
 
+// The browser's Back can wake a page just as it was left, though its game is over or has moved on.
+task catch_up_on_return {
+  loop {
+    await Window.wait_for(["pageshow"])
+    if kept.pulls(@number) != @game.pulls { go_to(@number) }
+  }
+}
+
 fn record_if_won() {
   (shore_number, current) = (@number, @game)
   if current.is_won() { @saved.change(it => it.record_win(shore_number, current)) }
