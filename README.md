@@ -67,7 +67,7 @@ These are proved, for any number of statues and any rocks:
   it's the start itself. Given its pulls, any unfinished game comes back as it stood.
 - A game is never found to be wedged while any route, however long, could still win it. It's always
   found wedged if it isn't won and neither rope moves a statue, or if it's hopeless and its
-  positions are within the search's limit.
+  positions are within the search's limit. Each of those positions is then hopeless on that shore too.
 - The search finds a winning route whenever there's one within its limit, and no route is shorter.
 - Each of the 987 uncharted shores can be won in par, and in no fewer pulls.
 - A hint names a rope just when the game can still be won in par, or within six more pulls. That rope
@@ -99,8 +99,8 @@ These are only tested:
   places, and see that the pivot stays still during a pull.
 - The right pulls are written to storage and read back, and coming back changes no best. Two tabs are
   compared with a plain model, and storage is tried full and damaged.
-- That limit is tried at 1,959 positions and at 2,036. A dead end that was found on one shore isn't
-  reported on another, and the message comes and goes as a plain model says.
+- The limit of 2,000 positions, which is tried at 1,959 and at 2,036. A dead end that the page remembers
+  from one shore isn't reported on another, and "Wedged!" comes and goes as a plain model says.
 - The address leads back to the shore that's being played, however that was reached.
 - A press on the ground pulls the rope whose mark is there. That's tried all over 24 shores, in every
   position within six pulls.
@@ -131,7 +131,8 @@ without loading it, which the tests' browser never does. Nobody has listened to 
 
 - site/src/rules/ has the rules, the search and the shores, and knows nothing of the page. Start with
   statue.stet and board.stet.
-  session.stet adds undo and redo to a game, and proofs/ has the lemmas about the search.
+  session.stet adds undo and redo to a game, dead_end.stet notices one that's lost, and proofs/ has the
+  lemmas about the search.
 - site/src/scene/ paints a frame on the 2D canvas. picture.stet puts the parts together.
 - site/src/play.stet holds the game in progress, and kept.stet saves it. The other files there are its
   views and controls.
