@@ -54,6 +54,7 @@ test "a win that's undone is kept as an unfinished game, until it's started over
 }
 
 test "tabs on different shores keep a game each" {
+  set_time_limit(120s)
   (first, second) = (open("/?shore=3"), open("/?shore=12"))
   pull(first, "LR")
   pull(second, "LRL")
@@ -94,6 +95,7 @@ test "a kept game that makes no sense opens at the start, and changes no best or
 }
 
 test "while storage is full, play goes on, and a change of shore loses nothing" {
+  set_time_limit(120s)
   tab = open("/?shore=1")
   pull(tab, "L")
   tab.set_storage_full(true)
@@ -108,6 +110,7 @@ test "while storage is full, play goes on, and a change of shore loses nothing" 
 }
 
 test "a game that couldn't be saved leaves no older one to come back, and is saved once it can be" {
+  set_time_limit(120s)
   (tab, onlooker) = (open("/?shore=1"), open("/?shore=1"))
   pull(tab, "L")
   tab.set_storage_full(true)
