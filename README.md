@@ -46,6 +46,48 @@ off. Par is the fewest pulls possible, and earns three stars. Hints and undoing 
 - The result comes up under the picture, in the message's place, so it covers no statue or platform. In
   a window less than 1,100 pixels wide, it takes the place of the two ropes' buttons too. A window
   that's too short for both the picture and the controls scrolls to it.
+- Where the picture is taller than it's wide, as on an upright phone, the whole ring of rocks shows,
+  and no mark's letter is set at less than 11 pixels.
+
+## Making a shore
+
+"Make a shore", in Shores, opens the editor on a copy of the present shore's start.
+
+- The ring of rocks stays. Inside it, rocks come and go, and statues come, go, move and turn. There are
+  two or three, and each comes and goes with a platform of its width, which faces inland.
+- A change is refused, with the reason, if a statue or platform would be on a rock, or two statues or two
+  platforms would share a grid point. A platform may lie under a statue.
+- A statue is placed by its left corner, and turns on it. A new one faces inland, and its platform goes
+  to the nearest place with room, under a statue only if it has to. With no room, the statue is refused.
+- Every change to the layout can be undone and redone, until a reload or another tab's change to the
+  draft. Undo leaves the name alone. Editing alters no best or unfinished game.
+- A name is one line of up to 30 characters, counted as Unicode code points, and is shown as typed. A blank
+  one is "Unnamed shore". A copy of a numbered shore starts blank, and one of a made shore keeps its name.
+- One draft is kept, and a reload in the editor comes back to it. Shores offers to resume it, and asks
+  before it's replaced.
+- Within five seconds of a change, the editor gives the par, or says that the shore is already won, or
+  that no route of up to 16 pulls wins. It never shows an older layout's answer. Only a shore with a
+  par of 1 to 16 can be played or shared.
+- Asking for a par moves the platforms, and nothing else, to give exactly that par. Asking again goes
+  through the other placings in turn. Twins' platforms that only swap places are the same placing. If
+  there's no other, it says so and changes nothing. A change to the layout calls the request off.
+
+## Playing and sharing a made shore
+
+- It plays like any other, and its result offers "See all shores". While its layout is the draft's,
+  "Back to the draft" returns to the editor.
+- Its address, `?made=…`, holds the whole shore and its name, and "Copy link" copies that. If the browser
+  won't copy, the link is shown instead. The par isn't in it, and is found afresh each time.
+- A link that's cut short, can't be read or breaks the rules says so, and leads where an unknown address
+  does.
+- Bests and kept games go by the layout: the open ground, the statues and the platforms. The name, the
+  time of day and the order of placing don't count, nor whether a rock is the ring's. A made shore shares
+  nothing with a numbered one, and adds nothing to the 36 stars.
+- Shores lists each made shore that you've opened, once, the latest first, with its latest name, its par
+  and your best. Removing one, after confirming, removes its best and its game. If it's the one that's
+  being played, the page goes on to where an unknown address leads.
+- Tabs on different made shores erase nothing of each other's. If storage is full, the draft, the list and
+  the bests last until a reload. Whatever is damaged counts as not there, and spoils nothing else.
 
 ## The rules
 
