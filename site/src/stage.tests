@@ -262,3 +262,30 @@ test "in any window, the field is large enough to read, and nothing covers it or
     }
   }
 }
+
+// The rows of the canvas that have some of a letter in them, from the top of it to its foot.
+fn Viewer.letter_height(self, center: Pixel, side: Side) -> F64 {
+  halves = List.filled_by(21, i => F64(i - 10) / 2.0)
+  inked = halves.filter(y => {
+    [-3.0, -2.5, -2.0, -1.5, -1.0].any(x => @shows_rope_at(center + Pixel { x, y }, side))
+  })
+
+  F64(inked.size) / 2.0
+}
+
+// A capital is some seven tenths as tall as its type is set, so 11 pixels make one of 7.5 or more.
+test "on an upright phone, the ring's rocks are whole, and the Child's letters are 11 pixels" {
+  set_time_limit(120s)
+  (number, side, column, row) = each((12, Side.right, 23.0, 4.33), (77, :left, 15.0, 3.67))
+  view = open_shore(number, each(false, true), width: 390, height: 800, pixel_ratio: 2.0)
+  for rock in Field(atlas.shore(number).game.board.ground).edge_rocks {
+    for corner in rock.solid.faces.flat_map(face => face.corners) {
+      Pixel { x, y } = view.camera.project(corner)
+      expect 0.0 < x < 390.0 and 94.0 < y < view.camera.height
+    }
+  }
+
+  // The westmost rocks are on the canvas, with bare earth beyond them.
+  expect view.color(-2.0, 2.0).r < 160 and view.color(-2.58, 2.0).r > 190
+  expect view.letter_height(view.pixel(column, row), side) >= 7.5
+}

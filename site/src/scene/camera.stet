@@ -22,7 +22,9 @@ pub fn Camera.fitting(ground: Bounds, width: F64, height: F64, overhead: F64) ->
   is_tall = height > width
   depth = mix(if is_tall { 0.9 } else { 0.7 }, 1.0, overhead)
   rise = mix(0.88, 0.24, overhead)
-  beside = if is_tall { 1.1 } else { 2.4 }
+
+  // The ring's rocks stand a step beyond the ground, and need room for their own width too.
+  beside = if is_tall { 1.45 } else { 2.4 }
   above = mix(3.0, 1.2, overhead)
   below = if is_tall { 2.4 } else { 1.35 }
 

@@ -1,8 +1,9 @@
 // Marks on the ground that show what each rope would do.
 import ../rules/board { Board }
 import ../rules/grid { Side }
-import ../rules/statue { Statue }
+import ../rules/statue { Statue, Width }
 import ./brush { Brush }
+import ./camera { Camera }
 import ./color { of_rope, white }
 import ./space { Vector, base_of, middle, place_of }
 import ./stance { Stance, own_corner }
@@ -75,8 +76,16 @@ fn draw_landing(brush: Brush, landed: Statue, side: Side, is_clear: Bool) {
   draw_letter(brush, landed, side)
 }
 
+// On an upright phone the steps are so short that a letter needs a least size to be read.
+const least_letter_pixels = 11.0
+
+fn letter_size(width: Width, camera: Camera) -> F64 {
+  size = 0.2 + 0.08 * F64(width)
+  if camera.is_tall() { max(size, least_letter_pixels / camera.scale) } else { size }
+}
+
 fn draw_letter(brush: Brush, landed: Statue, side: Side, halo: F64? = none) {
-  (letter, size) = (if side == :left { "L" } else { "R" }, 0.2 + 0.08 * F64(landed.width))
+  (letter, size) = (if side == :left { "L" } else { "R" }, letter_size(landed.width, brush.camera))
   brush.label(letter, middle(base_of(landed)), size, of_rope(side), halo: halo)
 }
 
