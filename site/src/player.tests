@@ -1,7 +1,10 @@
 // What the page tests do and read, as a player would.
 import test_tabs { BrowserTab, css, open_tab, wait }
+import ./rules/atlas
+import ./rules/ring { Ring }
 import ./rules/routes
 import ./rules/tour
+import ./scene/field { Field }
 
 // Every frame is painted, so the tests get by with a few small ones.
 pub fn open(address: Str) -> BrowserTab {
@@ -20,6 +23,10 @@ pub fn pull(tab: BrowserTab, letters: Str) {
 pub fn choose(tab: BrowserTab, number: tour.Number) {
   tab.click("Shores")
   tab.click(css(".tile strong", text: tour.shore(number).name))
+}
+
+pub fn field_of(number: atlas.Number) -> Field {
+  Field(Ring.round(number), atlas.shore(number).game.board.ground)
 }
 
 pub fn score(tab: BrowserTab) -> Text { tab.texts(css(".score > *")).join(", ") }

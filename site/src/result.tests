@@ -1,8 +1,7 @@
 import test_tabs { BoundingBox, BrowserTab, css }
-import ./player { open, pull, score }
+import ./player { field_of, open, pull, score }
 import ./rules/routes
 import ./scene/camera { Camera }
-import ./scene/field { Field }
 import ./scene/space { Vector, base_of, bounds_of }
 
 with test_tabs
@@ -10,7 +9,7 @@ with test_tabs
 // A box round each platform, its curb, and the tallest statue that could stand on it.
 fn ending(tab: BrowserTab, number: atlas.Number, is_overhead: Bool) -> List<BoundingBox> {
   (game, canvas) = (atlas.shore(number).game, tab.bounding_box(css("canvas")))
-  ground = Field(game.board.ground).bounds
+  ground = field_of(number).bounds
   camera = Camera.fitting(ground, canvas.width, canvas.height, if is_overhead { 1.0 } else { 0.0 })
   game.platforms.map(platform => {
     base = bounds_of(base_of(platform))

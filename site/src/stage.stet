@@ -3,6 +3,7 @@ import browser
 import ./deck
 import ./play
 import ./rules/grid { Side }
+import ./rules/ring { Ring }
 import ./scene/camera { Camera }
 import ./scene/color
 import ./scene/easel { Easel }
@@ -12,7 +13,7 @@ import ./scene/preview
 import ./scene/space { Pixel, Vector, eased }
 import ./words
 
-live field = Field(play.shore.game.board.ground)
+live field = Field(Ring.round(play.number), play.shore.game.board.ground)
 
 pub var is_overhead = false
 

@@ -1,6 +1,6 @@
 // These read the canvas back. The places in them are worked out by hand from the shores' maps.
 import test_tabs { BoundingBox, BrowserTab, TestColor, css, open_tab, wait }
-import ./player { pull, score }
+import ./player { field_of, pull, score }
 import ./rules/atlas
 import ./rules/board { Board }
 import ./rules/routes
@@ -24,7 +24,7 @@ fn open_shore(
   if is_overhead { tab.click("View from above") }
   wait(700ms)
   box = tab.bounding_box(css("canvas"))
-  bounds = Field(atlas.shore(number).game.board.ground).bounds
+  bounds = field_of(number).bounds
   Viewer {
     tab,
     camera: Camera.fitting(bounds, box.width, box.height, if is_overhead { 1.0 } else { 0.0 }),
@@ -251,7 +251,7 @@ fn expect_field_is_clear(tab: BrowserTab, bounds: space.Bounds, is_from_above: B
 test "in any window, the field is large enough to read, and nothing covers it or a control" {
   set_time_limit(120s)
   (number, is_from_above) = each((3, false), (12, false), (12, true))
-  bounds = Field(tour.shore(number).game.board.ground).bounds
+  bounds = field_of(number).bounds
   tab = open_tab("/?shore={number}")
   tab.set_frame_rate(4)
   if is_from_above { tab.press("v") }
@@ -278,7 +278,7 @@ test "on an upright phone, the ring's rocks are whole, and the Child's letters a
   set_time_limit(120s)
   (number, side, column, row) = each((12, Side.right, 23.0, 4.33), (77, :left, 15.0, 3.67))
   view = open_shore(number, each(false, true), width: 390, height: 800, pixel_ratio: 2.0)
-  for rock in Field(atlas.shore(number).game.board.ground).edge_rocks {
+  for rock in field_of(number).edge_rocks {
     for corner in rock.solid.faces.flat_map(face => face.corners) {
       Pixel { x, y } = view.camera.project(corner)
       expect 0.0 < x < 390.0 and 94.0 < y < view.camera.height

@@ -1,5 +1,6 @@
 import codec
 import sha256
+import ./ring { Ring }
 
 test "the first shores are the tour's" {
   expect shore(12).name == "The Whole Family" and shore(13).name == "Heron Sound"
@@ -11,6 +12,10 @@ test "every uncharted shore can be won in par, and in no fewer pulls" {
   for number in tour.count + 1..=count {
     Shore { game, par, .. } = shore(number)
     expect game.platforms.size == 2 and 8 <= par <= 12
+
+    // They all have one ring, with up to four rocks inside it.
+    inside = Ring.round(number).points()
+    expect game.board.ground.all(it => inside.has(it)) and inside.size - game.board.ground.size <= 4
     expect search.shortest_route(game.board, game.platforms, par)?.size == par
   }
 }

@@ -5,6 +5,7 @@ import random
 import ../rules/board { Ground }
 import ../rules/game { Filling, Platform }
 import ../rules/grid { Point }
+import ../rules/ring { Ring }
 import ./brush { Brush }
 import ./color { hex, ink, white }
 import ./solid { Solid, loft }
@@ -20,13 +21,10 @@ pub data Field {
   inner_rocks: List<Rock>,
 }
 
-pub fn Field.new(ground: Ground) -> Field {
-  var places = List<Vector>(), grid_lines = List<(Vector, Vector)>(), rocky = Set<Point>()
+pub fn Field.new(ring: Ring, ground: Ground) -> Field {
+  var grid_lines = List<(Vector, Vector)>()
   for point in ground {
-    places.push(place_of(point))
     for next in point.neighbors() {
-      if not ground.has(next) { rocky.add(next) }
-
       // A line between two open points is met from both ends, and is kept just once.
       if not ground.has(next) or (point.q, point.r) < (next.q, next.r) {
         grid_lines.push((place_of(point), place_of(next)))
@@ -34,28 +32,20 @@ pub fn Field.new(ground: Ground) -> Field {
     }
   }
 
-  var edge_rocks = List<Rock>(), inner_rocks = List<Rock>()
-  for point in rocky {
-    if is_inside(point, ground) {
-      inner_rocks.push(rock_at(point, 1.0))
-    } else {
-      edge_rocks.push(rock_at(point, 0.68))
-    }
+  var edge = Set<Point>(), edge_rocks = List<Rock>()
+  for next in ring.points().flat_map(point => point.neighbors()) {
+    if ring.has(next) or edge.has(next) { continue }
+    edge.add(next)
+    edge_rocks.push(rock_at(next, 0.68))
   }
 
   Field {
-    bounds: bounds_of(places),
+    bounds: bounds_of(ring.points().map(point => place_of(point))),
     outline: outline_of(edge_rocks),
     grid_lines,
     edge_rocks,
-    inner_rocks,
+    inner_rocks: ring.points().filter(it => not ground.has(it)).map(it => rock_at(it, 1.0)),
   }
-}
-
-// Whether there's open ground on both sides of a point, in its own row.
-fn is_inside(point: Point, ground: Ground) -> Bool {
-  ground.any(it => it.r == point.r and it.q < point.q)
-    and ground.any(it => it.r == point.r and it.q > point.q)
 }
 
 // Goes round the first and the last rock of each row.
