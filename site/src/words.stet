@@ -75,7 +75,6 @@ pub fn picture(game: Game) -> Text {
   lines.join(" ")
 }
 
-// Rows are counted from the sea, and columns from the west, in half steps.
 fn whereabouts(statue: Statue) -> Text {
-  "with its left corner at row {statue.left.r + 1}, column {2 * statue.left.q + statue.left.r + 1}"
+  "with its left corner at row {statue.left.row()}, column {statue.left.column()}"
 }

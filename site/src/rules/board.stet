@@ -21,7 +21,7 @@ spec fn is_on_open_ground(statue: Statue, ground: Ground) -> Bool {
   }
 }
 
-spec fn are_apart(a: Statue, b: Statue) -> Bool {
+pub spec fn are_apart(a: Statue, b: Statue) -> Bool {
   every point: Point { not (a.covers(point) and b.covers(point)) }
 }
 

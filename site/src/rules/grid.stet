@@ -68,3 +68,7 @@ pub fn Point.paces_to(self, goal: Point, facing: Facing) -> Paces {
 pub fn Point.neighbors(self) -> List<Point> {
   Facing.all.map(facing => @walk(facing, Paces { across: 1, ahead: 0 }))
 }
+
+// The page counts rows from the sea, and columns from the west in half steps, both from 1.
+pub fn Point.row(self) -> Int { @r + 1 }
+pub fn Point.column(self) -> Int { 2 * @q + @r + 1 }

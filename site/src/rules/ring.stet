@@ -12,7 +12,7 @@ pub data Ring { number: RingNumber }
 pub fn Ring.round(shore: atlas.Number) -> Ring { Ring { number: min(shore, tour.count + 1) } }
 
 // A link gives a point as one byte, which is its position in this list.
-pub type Inside = List<Point> where it.size <= 256
+pub type Inside = List<Point> where it.size <= 255
 
 const insides: List<Inside> =
   List.filled_by(tour.count + 1, i => filled_in(atlas.shore(i + 1).game.board.ground))
