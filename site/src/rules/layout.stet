@@ -161,7 +161,7 @@ fn Layout.new_pair(self, statue: Statue) -> Pair fails Refusal {
   statues = @statues() + [statue]
   check_room(:statue, statues, @ring, @rocks)
   choices = @ring.points().map(home => Pair { statue, home }).filter(pair => {
-    _ = Layout.of(@ring, @rocks, @pairs + [pair]) catch _ { return false }
+    _ = Layout.of(@ring, @rocks, (copy @pairs) + [pair]) catch _ { return false }
     true
   })
 
