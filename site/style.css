@@ -50,6 +50,8 @@
 .stage hgroup { display: block; margin-inline-end: auto; min-width: 0 }
 .stage h1 { margin: 0; font-size: 1.7rem; line-height: 1.15; white-space: nowrap }
 
+.named h1 { white-space: pre-wrap; overflow-wrap: anywhere }
+
 .stage hgroup p {
   margin: 0;
   color: inherit;
@@ -163,4 +165,14 @@
 
   /* That's the height of the message, the ropes and the gap between them. */
   .deck.has-result { grid-template: "message" minmax(8.4rem, auto) "tools" auto / minmax(0, 1fr) }
+}
+
+/* A long name takes two small lines, in the room that the game's title and one large line had. */
+@media (width < 1300px) {
+  .is-long p { display: none }
+  .stage .is-long h1 { font-size: clamp(0.8rem, 2.4vw, 1.3rem) }
+}
+
+@media (width < 540px) {
+  .stage .is-long h1 { font-size: 1.05rem }
 }

@@ -18,7 +18,7 @@ view Page() {
     <div class="stage">
       <Stage/>
       <header>
-        <hgroup><p>"Walking the Statues"</p><h1>"{play.number}. {play.shore.name}"</h1></hgroup>
+        <Heading/>
         <Score/>
         <Menu/>
       </header>
@@ -28,6 +28,17 @@ view Page() {
     if @popup == :help { <Help on.close={@popup = none}/> }
     <Tooltips/>
   </main>
+}
+
+view Heading() {
+  if play.place is :numbered(number) {
+    <hgroup><p>"Walking the Statues"</p><h1>"{number}. {play.shore.name}"</h1></hgroup>
+  } else {
+    <hgroup class="named" class.is-long={play.shore.name.char_count() > 10}>
+      <p>"Walking the Statues"</p>
+      <h1>{play.shore.name}</h1>
+    </hgroup>
+  }
 }
 
 view Score() {

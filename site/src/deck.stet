@@ -12,7 +12,11 @@ pub view Deck(on.browse) {
 
   <footer class="deck" class.has-result={@has_result}>
     <RopeButton side={:left}/>
-    <p role="status" class.is-hint={play.hint is not none} class.sr-only={@has_result}>
+    <p
+      role="status"
+      class.is-hint={play.hint is not none or play.is_link_refused}
+      class.sr-only={@has_result}
+    >
       {play.message}
     </p>
     if @has_result { <Result on.browse={on.browse()}/> }

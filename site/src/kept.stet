@@ -1,31 +1,33 @@
 // Keeps each shore's unfinished game in the browser. Each has a key of its own, so that tabs on
 // different shores never write to the same one, and a game that can't be read spoils nothing else.
 import json { Json }
-import ./rules/atlas
 import ./rules/game { Game }
 import ./rules/grid { Side }
+import ./rules/place { Place }
 
 data KeptGame { pulls: List<Side> }
 KeptGame is Json { is_saved = true }
 
 // The games that the browser had no room for, which last as long as this page does.
-var unsaved = Map<atlas.Number, List<Side>>()
+var unsaved = Map<Text, List<Side>>()
 
-fn key_for(number: atlas.Number) -> Text { "game/{number}" }
+fn key_for(place: Place) -> Text { "game/{place.id()}" }
 
 // There are none if no game is kept, or if it can't be read.
-pub fn pulls(number: atlas.Number) -> List<Side> {
-  text = Storage.get(:local, key_for(number)) else return (@unsaved.get(number) else [])
+pub fn pulls(place: Place) -> List<Side> {
+  key = key_for(place)
+  text = Storage.get(:local, key) else return (@unsaved.get(key) else [])
   json.try_decode<KeptGame>(text)?.pulls else []
 }
 
-pub fn save(number: atlas.Number, game: Game) {
-  _ = @unsaved.swap_remove(number)
+pub fn save(place: Place, game: Game) {
+  key = key_for(place)
+  _ = @unsaved.swap_remove(key)
   if not game.pulls.is_empty() and not game.is_won() {
-    if Storage.set(:local, key_for(number), json.encode(KeptGame { pulls: game.pulls })) { return }
-    @unsaved[number] = game.pulls
+    if Storage.set(:local, key, json.encode(KeptGame { pulls: game.pulls })) { return }
+    @unsaved[key] = game.pulls
   }
 
   // Whatever was kept before is no longer the player's game.
-  _ = Storage.set(:local, key_for(number), none)
+  _ = Storage.set(:local, key, none)
 }

@@ -7,6 +7,8 @@ import ./rules/atlas
 import ./rules/dead_end { DeadEnd }
 import ./rules/game { Game, are_all_filled, filling }
 import ./rules/grid { Side }
+import ./rules/link
+import ./rules/place { Made, Place }
 import ./rules/progress { Progress }
 import ./rules/search { Hint }
 import ./rules/session { Session }
@@ -17,8 +19,8 @@ import ./words
 live saved = storage.slot("progress", Progress())
 pub live progress = @saved.value
 
-pub var number: atlas.Number = number_in_address() else @progress.next_shore()
-pub live shore = atlas.shore(@number)
+pub var place: Place = place_in_address() else :numbered(@progress.next_shore())
+pub live shore = @place.shore()
 pub var session = kept_session()
 pub live game = @session.game
 pub var reel = Reel()
@@ -30,6 +32,9 @@ tested claim @game.start == @shore.game.start and @game.platforms == @shore.game
 // Who the last pull stopped, if that was the last thing that the player did.
 var stops: Text? = none
 
+// The page was opened by a link that leads nowhere, and the player has done nothing since.
+pub var is_link_refused = router.query("made") is not none and @place is not :made(_)
+
 // The last one that was found, which the player may have left since.
 var last_dead_end: DeadEnd? = none
 
@@ -39,6 +44,10 @@ pub live advised_rope: Side? = if @hint is some(:pull(side, _)) { side } else { 
 pub live message = latest_news() else @shore.advice
 
 fn latest_news() -> Text? {
+  if @is_link_refused {
+    return "That link is cut short, damaged, or not a shore that can be played. Here's another shore."
+  }
+
   if @game.is_won() { return "Every statue is home, and facing inland." }
   if @hint is some(hint) { return words.hint(hint) }
   if @is_wedged {
@@ -62,21 +71,28 @@ task look_for_dead_end {
 fn clear_news() {
   @hint = none
   @stops = none
+  @is_link_refused = false
 }
 
-fn number_in_address() -> atlas.Number? { atlas.Number.of(try router.query("shore")?.to_int()) }
+fn place_in_address() -> Place? {
+  if router.query("made") is some(code) { return :made(try Made.from_link(code)) }
+  :numbered(try atlas.Number.of(try router.query("shore")?.to_int()))
+}
 
 // The address names the shore from the start, so that it can be reloaded or sent to a friend.
 task name_shore_in_address {
-  restart on @number
+  restart on @place
 
-  router.replace("?shore={@number}")
+  match @place {
+    :numbered(number) => router.replace("?shore={number}")
+    :made(made) => router.replace("?made={link.write(made.design())}")
+  }
 }
 
-fn kept_session() -> Session { Session.resumed(@shore.game, kept.pulls(@number)) }
+fn kept_session() -> Session { Session.resumed(@shore.game, kept.pulls(@place)) }
 
-pub fn go_to(shore_number: atlas.Number) {
-  @number = shore_number
+pub fn go_to(take destination: Place) {
+  @place = destination
   @session = kept_session()
   @reel = Reel()
   clear_news()
@@ -86,20 +102,21 @@ pub fn go_to(shore_number: atlas.Number) {
 task catch_up_on_return {
   loop {
     await Window.wait_for(["pageshow"])
-    if kept.pulls(@number) != @game.pulls { go_to(@number) }
+    if kept.pulls(@place) != @game.pulls { go_to(@place) }
   }
 }
 
 fn record_if_won() {
-  (shore_number, current) = (@number, @game)
-  if current.is_won() { @saved.change(it => it.record_win(shore_number, current)) }
+  current = @game
+  if not current.is_won() { return }
+  if @place is :numbered(number) { @saved.change(it => it.record_win(number, current)) }
 }
 
 pub fn pull(side: Side) {
   if @game.is_won() { return }
   before = @game
   @session.pull(side)
-  if @game.pulls != before.pulls { kept.save(@number, @game) }
+  if @game.pulls != before.pulls { kept.save(@place, @game) }
   clear_news()
   @stops = words.stops(before.board, side)
   show(Motion { board: before.board, side })
@@ -109,7 +126,7 @@ pub fn pull(side: Side) {
 pub fn undo() {
   (before, advised) = (@game, @hint)
   if not @session.undo() { return }
-  kept.save(@number, @game)
+  kept.save(@place, @game)
   clear_news()
   if advised is some(:undo(pulls)) and pulls > 1 { @hint = :undo(pulls - 1) }
   show_change_from(before)
@@ -118,21 +135,23 @@ pub fn undo() {
 pub fn redo() {
   before = @game
   if not @session.redo() { return }
-  kept.save(@number, @game)
+  kept.save(@place, @game)
   clear_news()
   show_change_from(before)
 }
 
 pub fn start_over() {
   if not @session.start_over() { return }
-  kept.save(@number, @game)
+  kept.save(@place, @game)
   @reel = Reel()
   clear_news()
 }
 
 pub fn ask_for_hint() {
   current = @game
-  if not current.is_won() { @hint = search.hint(current, @shore.par) }
+  if current.is_won() { return }
+  @is_link_refused = false
+  @hint = search.hint(current, @shore.par)
 }
 
 // A change of one pull is played, forward or backward. Any other is shown at once.

@@ -1,17 +1,24 @@
 // What the page tests do and read, as a player would.
 import test_tabs { BrowserTab, css, open_tab, wait }
 import ./rules/atlas
+import ./rules/design { Design, Name }
+import ./rules/layout { Layout }
+import ./rules/link
 import ./rules/ring { Ring }
 import ./rules/routes
 import ./rules/tour
 import ./scene/field { Field }
 
 // Every frame is painted, so the tests get by with a few small ones.
-pub fn open(address: Str) -> BrowserTab {
-  tab = open_tab(address)
+pub fn open(address: Str, browser: Str = "tab") -> BrowserTab {
+  tab = open_tab(address, browser: browser)
   tab.resize(700, 500)
   tab.set_frame_rate(4)
   tab
+}
+
+pub fn link_to(layout: Layout, name: Name = "") -> Text {
+  "/?made={link.write(Design { name, daylight: :morning, layout })}"
 }
 
 // Clicks the ropes that some letters stand for, and waits until the statues are still.

@@ -13,13 +13,17 @@ pub view Result(on.browse) {
     <div>
       <h2>
         <Stars count={progress.stars(@pulls, play.shore.par)}/>
-        if play.number == tour.count { "The last of the twelve" } else { "Their eyes open" }
+        if play.place == :numbered(tour.count) {
+          "The last of the twelve"
+        } else {
+          "Their eyes open"
+        }
       </h2>
       <p>
         if @excess == 0 {
-          "Home in {@pulls} pulls. It can't be done in fewer."
+          "Home in {@pulls.with_noun("pull", "pulls")}. It can't be done in fewer."
         } else {
-          "Home in {@pulls} pulls. It can be done in {play.shore.par}."
+          "Home in {@pulls.with_noun("pull", "pulls")}. It can be done in {play.shore.par}."
         }
       </p>
     </div>
@@ -27,8 +31,12 @@ pub view Result(on.browse) {
       if @excess > 0 {
         <button on.click={play.start_over()}>"Try for par"</button>
       }
-      if play.number != tour.count and atlas.Number.of(play.number + 1) is some(next) {
-        <button class="primary" autofocus on.click={play.go_to(next)}>"Next shore"</button>
+      if play.place is :numbered(number)
+          and number != tour.count
+          and atlas.Number.of(number + 1) is some(next) {
+        <button class="primary" autofocus on.click={play.go_to(:numbered(next))}>
+          "Next shore"
+        </button>
       } else {
         <button class="primary" autofocus on.click={on.browse()}>"See all shores"</button>
       }

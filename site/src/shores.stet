@@ -3,13 +3,14 @@ import icons { Icon }
 import widgets/dialog { Dialog }
 import ./play
 import ./rules/atlas
+import ./rules/place { Place }
 import ./rules/tour
 import ./stars { Stars }
 
 pub view Shores(on.close) {
   // Choosing the shore that's being played just goes back to it.
-  fn choose(number: atlas.Number) {
-    if number != play.number or play.game.is_won() { play.go_to(number) }
+  fn choose(place: Place) {
+    if place != play.place or play.game.is_won() { play.go_to(place) }
     on.close()
   }
 
@@ -23,16 +24,16 @@ pub view Shores(on.close) {
     </header>
     <ol>
       for number in 1..=tour.count {
-        <li><Tile number={number} on.choose={choose(number)}/></li>
+        <li><Tile number={number} on.choose={choose(:numbered(number))}/></li>
       }
     </ol>
     <footer>
       <p>"Beyond these twelve lie {atlas.count - tour.count} more."</p>
-      <button on.click={choose(tour.count + 1 + Random.below(atlas.count - tour.count))}>
+      <button on.click={choose(:numbered(tour.count + 1 + Random.below(atlas.count - tour.count)))}>
         <Icon name={icons.sailboat}/>"Sail to an uncharted shore"
       </button>
     </footer>
-    <UnchartedWins on.choose={choose(value)}/>
+    <UnchartedWins on.choose={choose(:numbered(value))}/>
   </Dialog>
 }
 
@@ -41,8 +42,8 @@ view Tile(number: tour.Number, on.choose) {
 
   <button
     class="plain tile {@shore.daylight.name}"
-    aria-current={if number == play.number { "true" } else { none }}
-    autofocus={number == play.number}
+    aria-current={if play.place == :numbered(number) { "true" } else { none }}
+    autofocus={play.place == :numbered(number)}
     on.click={on.choose()}
   >
     <span class="number">"{number}"</span>
@@ -66,7 +67,7 @@ view UnchartedWins(on.choose: atlas.Number) {
         for win in @wins {
           <li>
             <button
-              aria-current={if win.shore == play.number { "true" } else { none }}
+              aria-current={if play.place == :numbered(win.shore) { "true" } else { none }}
               on.click={on.choose(win.shore)}
             >
               <strong>"{win.shore}"</strong>" "<small>"best {win.best}"</small>

@@ -3,7 +3,6 @@ import browser
 import ./deck
 import ./play
 import ./rules/grid { Side }
-import ./rules/ring { Ring }
 import ./scene/camera { Camera }
 import ./scene/color
 import ./scene/easel { Easel }
@@ -13,7 +12,7 @@ import ./scene/preview
 import ./scene/space { Pixel, Vector, eased }
 import ./words
 
-live field = Field(Ring.round(play.number), play.shore.game.board.ground)
+live field = Field(play.place.ring(), play.shore.game.board.ground)
 
 pub var is_overhead = false
 

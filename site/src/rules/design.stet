@@ -9,4 +9,6 @@ pub type Name = Text where it.char_count() <= longest_name and not it.has('\n') 
 
 pub data Design { name: Name, daylight: Daylight, layout: Layout }
 
-pub fn Design.title(self) -> Text { if @name.is_blank() { "Unnamed shore" } else { @name } }
+pub fn Design.title(self) -> Text {
+  if @name.is_blank() { "Unnamed shore" } else { @name }
+}

@@ -1,4 +1,6 @@
 // The rocks, statues and platforms of a shore that's being made, and the changes that it allows.
+import codec
+import sha256
 import ./board { Board, Ground, are_apart }
 import ./game { Game, Platform }
 import ./grid { Point, Side, inland }
@@ -113,6 +115,21 @@ pub fn Layout.game(self) -> Game {
   claim result.pulls == []
 
   Game(@board(), @platforms())
+}
+
+// What bests and kept games go by. It's the same for the same open ground, statues and platforms,
+// in whatever order they were placed.
+pub fn Layout.id(self) -> Text {
+  var lines = List<Text>()
+  for point in @ground() { lines.push("open {point.q} {point.r}") }
+  for Pair { statue, home } in @pairs {
+    lines.push("statue {statue.width} {statue.left.q} {statue.left.r} {Int(statue.facing)}")
+    lines.push("platform {statue.width} {home.q} {home.r}")
+  }
+
+  var hash = sha256.Sha256()
+  hash.add(lines.sorted().join("\n"))
+  codec.hex(hash.digest()[..16])
 }
 
 // The statue or the platform of one of the pairs.

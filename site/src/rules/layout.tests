@@ -99,3 +99,28 @@ test "a change does just what it says, and is refused just when the board would 
   expect fits and after.ground() == ground and after.statues() == statues
   expect after.platforms()[..platforms.size].map(it => Statue { ..it }) == platforms
 }
+
+// If this fails, the bests and games that people have saved no longer belong to their shores.
+expect samples.cove().id() == "cb266cb3225426c3c7eeb3e3df092d7a"
+
+test "two layouts have one id just when they have the same ground, statues and platforms" (
+  seed: u16,
+) {
+  var rng = random.new(seed)
+  layout = any_layout(edit rng)
+  changed = layout.changed(any_change(layout, edit rng)) catch _ { return }
+  var rocks = copy changed.rocks, pairs = copy changed.pairs
+  rng.shuffle(edit rocks)
+  rng.shuffle(edit pairs)
+  expect (Layout.of(layout.ring, rocks, pairs).id() == layout.id()) == (changed == layout)
+}
+
+test "twins that swap platforms keep their id, and so does a ring whose rocks become inner ones" {
+  twins = copy_of(7)
+  swapped = [0, 1].map(i => Pair { ..twins.pairs[i], home: twins.pairs[1 - i].home })
+  expect Layout.of(twins.ring, twins.rocks, swapped).id() == twins.id()
+
+  wider = Ring.round(3)
+  filled = wider.points().filter(point => not twins.ground().has(point))
+  expect Layout.of(wider, filled, twins.pairs).id() == twins.id()
+}

@@ -1,4 +1,3 @@
-import ./grid { Side }
 import ./layout { Pair, Piece }
 import ./routes
 import ./samples { at, copy_of, cove, three_children }
