@@ -1,5 +1,6 @@
 // Walking the Statues: a puzzle in which two ropes rock several stone figures to their platforms.
 import icons { Icon }
+import widgets/dialog { ConfirmDialog }
 import widgets/tooltips { Tooltips }
 import ./deck { Deck }
 import ./help { Help }
@@ -26,6 +27,7 @@ view Page() {
     <Deck on.browse={@popup = :shores}/>
     if @popup == :shores { <Shores on.close={@popup = none}/> }
     if @popup == :help { <Help on.close={@popup = none}/> }
+    <ConfirmDialog/>
     <Tooltips/>
   </main>
 }

@@ -11,17 +11,17 @@ KeptGame is Json { is_saved = true }
 // The games that the browser had no room for, which last as long as this page does.
 var unsaved = Map<Text, List<Side>>()
 
-fn key_for(place: Place) -> Text { "game/{place.id()}" }
+fn key_for(id: Str) -> Text { "game/{id}" }
 
 // There are none if no game is kept, or if it can't be read.
 pub fn pulls(place: Place) -> List<Side> {
-  key = key_for(place)
+  key = key_for(place.id())
   text = Storage.get(:local, key) else return (@unsaved.get(key) else [])
   json.try_decode<KeptGame>(text)?.pulls else []
 }
 
 pub fn save(place: Place, game: Game) {
-  key = key_for(place)
+  key = key_for(place.id())
   _ = @unsaved.swap_remove(key)
   if not game.pulls.is_empty() and not game.is_won() {
     if Storage.set(:local, key, json.encode(KeptGame { pulls: game.pulls })) { return }
@@ -30,4 +30,9 @@ pub fn save(place: Place, game: Game) {
 
   // Whatever was kept before is no longer the player's game.
   _ = Storage.set(:local, key, none)
+}
+
+pub fn forget(id: Str) {
+  _ = @unsaved.swap_remove(key_for(id))
+  _ = Storage.set(:local, key_for(id), none)
 }

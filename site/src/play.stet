@@ -3,6 +3,7 @@ import router
 import storage
 import worker
 import ./kept
+import ./library
 import ./rules/atlas
 import ./rules/dead_end { DeadEnd }
 import ./rules/game { Game, are_all_filled, filling }
@@ -96,6 +97,24 @@ pub fn go_to(take destination: Place) {
   @session = kept_session()
   @reel = Reel()
   clear_news()
+  list_if_made()
+}
+
+// Choosing the shore that's being played just goes back to it.
+pub fn choose(take destination: Place) {
+  if destination != @place or @game.is_won() { go_to(destination) } else { list_if_made() }
+}
+
+fn list_if_made() {
+  if @place is :made(made) { library.note_opened(made) }
+}
+
+task list_first_shore { list_if_made() }
+
+// To stay on a shore that's removed would bring its game back at the next pull.
+pub fn remove_made_shore(id: Str) {
+  library.remove(id)
+  if @place.id() == id { go_to(:numbered(@progress.next_shore())) }
 }
 
 // The browser's Back can wake a page just as it was left, though its game is over or has moved on.
@@ -109,7 +128,10 @@ task catch_up_on_return {
 fn record_if_won() {
   current = @game
   if not current.is_won() { return }
-  if @place is :numbered(number) { @saved.change(it => it.record_win(number, current)) }
+  match @place {
+    :numbered(number) => @saved.change(it => it.record_win(number, current))
+    :made(made) => library.record_win(made, current)
+  }
 }
 
 pub fn pull(side: Side) {

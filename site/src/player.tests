@@ -39,3 +39,11 @@ pub fn field_of(number: atlas.Number) -> Field {
 pub fn score(tab: BrowserTab) -> Text { tab.texts(css(".score > *")).join(", ") }
 pub fn message(tab: BrowserTab) -> Text { tab.texts(css(".deck [role=status]")).join("") }
 pub fn picture(tab: BrowserTab) -> Text { tab.attribute(css("canvas"), "aria-label") else "" }
+
+// Each made shore that Shores lists, as in "Cove best 10, par 7".
+pub fn listed(tab: BrowserTab) -> List<Text> {
+  tab.click("Shores")
+  tiles = tab.texts(css(".made .tile"))
+  tab.click("Close")
+  tiles
+}

@@ -38,7 +38,17 @@ li [aria-current] { box-shadow: 0 0 0 3px var(--gold) }
 .tile .number { margin-bottom: 0.6rem; color: var(--basalt); font: 700 1.5rem/1.2 var(--font-heading); text-align: start }
 .tile small { display: flex; flex-wrap: wrap; align-items: center; gap: 0 0.4rem; color: inherit }
 
-.uncharted h3 { margin: 0 0 0.6rem; font: 700 1.15rem var(--font-heading) }
+.made { outline: none }
+.made header { flex-wrap: wrap; gap: 0.5rem; margin-bottom: 0.6rem }
+.made h3 { margin: 0 auto 0 0 }
+.made p, .made ol { margin: 0 }
+.made li { position: relative }
+.made .tile { padding-top: 2.9rem }
+.made strong { white-space: pre-wrap; overflow-wrap: anywhere }
+.remove { position: absolute; inset: 0 0 auto auto; color: var(--basalt) }
+.remove:hover { background: rgb(255 255 255 / 0.4) }
+
+h3 { margin: 0 0 0.6rem; font: 700 1.15rem var(--font-heading) }
 .uncharted ol { grid-template-columns: repeat(auto-fill, minmax(6.5rem, 1fr)); margin: 0 }
 .uncharted button { padding-inline: 0.25rem }
 

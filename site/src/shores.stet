@@ -1,16 +1,18 @@
 // The list of shores, with the stars that have been earned on each.
 import icons { Icon }
+import storage
 import widgets/dialog { Dialog }
+import ./library { Entry }
 import ./play
 import ./rules/atlas
-import ./rules/place { Place }
+import ./rules/place { Made, Place, made_prefix }
+import ./rules/progress
 import ./rules/tour
 import ./stars { Stars }
 
 pub view Shores(on.close) {
-  // Choosing the shore that's being played just goes back to it.
   fn choose(place: Place) {
-    if place != play.place or play.game.is_won() { play.go_to(place) }
+    play.choose(place)
     on.close()
   }
 
@@ -33,6 +35,7 @@ pub view Shores(on.close) {
         <Icon name={icons.sailboat}/>"Sail to an uncharted shore"
       </button>
     </footer>
+    <MadeShores on.choose={choose(:made(value))}/>
     <UnchartedWins on.choose={choose(:numbered(value))}/>
   </Dialog>
 }
@@ -52,6 +55,76 @@ view Tile(number: tour.Number, on.choose) {
       <Stars count={play.progress.stars_on(number)}/>
       if play.progress.best(number) is some(best) { "best {best}, " }
       "par {@shore.par}"
+    </small>
+  </button>
+}
+
+view MadeShores(on.choose: Made) {
+  var entries = library.entries()
+  live other_tabs = storage.watch(made_prefix, on.outside_change: @entries = library.entries())
+  live present = play.place.id()
+
+  fn remove(id: Str) {
+    play.remove_made_shore(id)
+    @entries = library.entries()
+  }
+
+  fn ask_to_remove(entry: Entry) {
+    question = "Remove “{entry.design.title()}”?"
+    detail = "Your best and any unfinished game go with it. Its link will still work."
+    if await dialog.confirm(question, detail: detail, accept: "Remove", is_destructive: true) {
+      remove(entry.id)
+    }
+  }
+
+  // Only damage could have listed a shore that has no par.
+  fn open(entry: Entry) {
+    if Made.from_link(entry.listing.code) is some(made) {
+      on.choose(made)
+    } else {
+      remove(entry.id)
+    }
+  }
+
+  <section class="made" tabindex="-1">
+    <header><h3>"Made shores"</h3></header>
+    if @entries.is_empty() {
+      <p class="muted">
+        "Those that you make and play, or open by a friend's link, are listed here."
+      </p>
+    }
+    <ol>
+      for entry in @entries {
+        <li>
+          <MadeTile entry={entry} is_present={entry.id == @present} on.choose={open(entry)}/>
+          <button
+            class="ghost icon remove"
+            aria-label="Remove {entry.design.title()}"
+            on.click={await ask_to_remove(entry)}
+          >
+            <Icon name={icons.trash_2}/>
+          </button>
+        </li>
+      }
+    </ol>
+  </section>
+}
+
+view MadeTile(entry: Entry, is_present: Bool, on.choose) {
+  live best = entry.listing.best
+
+  <button
+    class="plain tile {entry.design.daylight.name}"
+    aria-current={if is_present { "true" } else { none }}
+    on.click={on.choose()}
+  >
+    <strong>{entry.design.title()}</strong>
+    <small>
+      <Stars
+        count={if @best is some(pulls) { progress.stars(pulls, entry.listing.par) } else { 0 }}
+      />
+      if @best is some(pulls) { "best {pulls}, " }
+      "par {entry.listing.par}"
     </small>
   </button>
 }

@@ -1,6 +1,7 @@
 // Where a game is played: on a numbered shore, or on one that somebody made.
 import ./atlas
 import ./design { Design, Name }
+import ./layout { Layout }
 import ./link
 import ./puzzle { Puzzle }
 import ./ring { Ring }
@@ -55,6 +56,10 @@ pub fn Place.ring(self) -> Ring {
 pub fn Place.id(self) -> Text {
   match self {
     :numbered(number) => "{number}"
-    :made(made) => "made/{made.puzzle.layout.id()}"
+    :made(made) => made_id(made.puzzle.layout)
   }
 }
+
+pub const made_prefix = "made/"
+
+pub fn made_id(layout: Layout) -> Text { "{made_prefix}{layout.id()}" }

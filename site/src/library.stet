@@ -1,0 +1,76 @@
+// Keeps the list of made shores in the browser, with their bests. As with kept games, each has a
+// key of its own, so that tabs never erase each other's, and one that's damaged spoils nothing
+// else.
+import json
+import ./kept
+import ./rules/design { Design }
+import ./rules/game { Game }
+import ./rules/link
+import ./rules/listing { Listing }
+import ./rules/place { Made, made_id, made_prefix }
+
+// The listings that the browser had no room for, which last as long as this page does.
+var unsaved = Map<Text, Listing>()
+
+// This page's own comes first. The saved one may still have a better best, from another tab.
+fn listings(id: Str) -> List<Listing> {
+  saved = Storage.get(:local, id).map(text => json.try_decode<Listing>(text)) else none
+  [@unsaved.get(id), saved].filter_map(it => it).filter(it => (it.best else it.par) >= it.par)
+}
+
+fn ids() -> Set<Text> {
+  Set.of(Storage.keys(:local).filter(key => key.starts_with(made_prefix)) + @unsaved.keys())
+}
+
+fn save(id: Str, listing: Listing) {
+  _ = @unsaved.swap_remove(id)
+  if not Storage.set(:local, id, json.encode(listing)) { @unsaved[id] = listing }
+}
+
+fn next_turn() -> Int {
+  var latest = 0
+  for id in ids() {
+    // Only damage could have left a turn that has none after it.
+    for listing in listings(id) {
+      latest = max(latest, listing.turn.checked_add(1) else continue)
+    }
+  }
+
+  latest
+}
+
+pub fn note_opened(made: Made) {
+  id = made_id(made.puzzle.layout)
+  save(id, Listing(made, next_turn(), listings(id)))
+}
+
+// If another tab has removed the shore meanwhile, this lists it again.
+pub fn record_win(made: Made, game: Game) {
+  proved require game.is_won()
+
+  id = made_id(made.puzzle.layout)
+  earlier = listings(id)
+  var listing = Listing(made, earlier.first()?.turn else next_turn(), earlier)
+  listing.record_win(game)
+  save(id, listing)
+}
+
+pub fn remove(id: Str) {
+  _ = @unsaved.swap_remove(id)
+  _ = Storage.set(:local, id, none)
+  kept.forget(id)
+}
+
+pub data Entry { key id: Text, design: Design, listing: Listing }
+
+// The latest comes first.
+pub fn entries() -> List<Entry> {
+  var found = List<Entry>()
+  for id in ids() {
+    listing = listings(id).first() else continue
+    design = link.read(listing.code) else continue
+    if made_id(design.layout) == id { found.push(Entry { id, design, listing }) }
+  }
+
+  found.sorted_by(entry => entry.listing.turn).reversed()
+}
