@@ -31,6 +31,28 @@
 .picture, .picture canvas { position: absolute; width: 100%; height: 100%; touch-action: manipulation }
 .picture.is-over-mark { cursor: pointer }
 
+.workbench, .workbench canvas { touch-action: none; user-select: none }
+.workbench { cursor: crosshair }
+.workbench:focus-visible { outline: none }
+.workbench:focus-visible::after { content: ""; position: absolute; inset: 0; border: 2px solid var(--gold); pointer-events: none }
+
+.whereabouts {
+  position: absolute;
+  inset: auto auto 0.4rem 50%;
+  width: max-content;
+  max-width: 96%;
+  margin: 0;
+  padding: 0.1rem 0.7rem;
+  translate: -50%;
+  border-radius: var(--radius);
+  background: var(--scrim);
+  font-size: 0.85rem;
+  pointer-events: none;
+}
+
+.whereabouts:empty { padding: 0 }
+.whereabouts::first-letter { text-transform: uppercase }
+
 .stage > header {
   position: absolute;
   inset: 0 0 auto;
@@ -89,6 +111,8 @@
 
 .deck .is-hint { color: var(--gold) }
 .tools { grid-area: tools; display: flex; justify-content: center; gap: 0.25rem }
+.tools.has-more { flex-wrap: wrap }
+.tools .more { display: flex; gap: inherit }
 .is-advised { outline: 3px solid var(--gold); outline-offset: 2px }
 
 .rope {
@@ -175,4 +199,11 @@
 
 @media (width < 540px) {
   .stage .is-long h1 { font-size: 1.05rem }
+}
+
+/* The editor's controls stand beside its picture wherever there's more room there than under it. */
+.game.is-editing { grid-template-rows: 1fr auto }
+
+@media (orientation: landscape) and (width >= 540px) {
+  .game.is-editing { grid-template: 100dvh / minmax(0, 1fr) clamp(14.5rem, 30vw, 22rem) }
 }

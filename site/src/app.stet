@@ -3,28 +3,39 @@ import icons { Icon }
 import widgets/dialog { ConfirmDialog }
 import widgets/tooltips { Tooltips }
 import ./deck { Deck }
+import ./draft
+import ./editor { Editor }
 import ./help { Help }
 import ./keys
 import ./play
 import ./shores { Shores }
 import ./sound
 import ./stage { Stage }
+import ./workbench
 
 type Popup = shores | help
 
 var popup: Popup? = none
 
 view Page() {
-  <main class="game" on.keydown={keys.press(event)}>
-    <div class="stage">
-      <Stage/>
-      <header>
-        <Heading/>
-        <Score/>
-        <Menu/>
-      </header>
-    </div>
-    <Deck on.browse={@popup = :shores}/>
+  <main
+    class="game"
+    class.is-editing={draft.is_open}
+    on.keydown={if draft.is_open { workbench.press_key(event) } else { keys.press(event) }}
+  >
+    if draft.is_open and draft.design is some(design) {
+      <Editor design={design}><Menu/></Editor>
+    } else {
+      <div class="stage">
+        <Stage/>
+        <header>
+          <Heading/>
+          <Score/>
+          <Menu/>
+        </header>
+      </div>
+      <Deck on.browse={@popup = :shores}/>
+    }
     if @popup == :shores { <Shores on.close={@popup = none}/> }
     if @popup == :help { <Help on.close={@popup = none}/> }
     <ConfirmDialog/>
@@ -59,12 +70,14 @@ view Menu() {
     >
       <Icon name={icons.bird}/>
     </IconButton>
-    <IconButton
-      label={if sound.is_on { "Turn sound off" } else { "Turn sound on" }}
-      on.click={sound.switch()}
-    >
-      <Icon name={if sound.is_on { icons.volume_2 } else { icons.volume_x }}/>
-    </IconButton>
+    if not draft.is_open {
+      <IconButton
+        label={if sound.is_on { "Turn sound off" } else { "Turn sound on" }}
+        on.click={sound.switch()}
+      >
+        <Icon name={if sound.is_on { icons.volume_2 } else { icons.volume_x }}/>
+      </IconButton>
+    }
     <IconButton label="How to play" on.click={@popup = :help}>
       <Icon name={icons.circle_question_mark}/>
     </IconButton>

@@ -1,8 +1,10 @@
 // The controls under the picture.
 import icons { Icon }
+import ./draft
 import ./play
 import ./result { Result }
 import ./rules/grid { Side }
+import ./rules/place { Made, made_id }
 
 // The rope whose button the pointer is over.
 pub var hovered_rope: Side? = none
@@ -20,7 +22,7 @@ pub view Deck(on.browse) {
       {play.message}
     </p>
     if @has_result { <Result on.browse={on.browse()}/> }
-    <div class="tools">
+    <div class="tools" class.has-more={play.place is :made(_)}>
       <button
         class="ghost"
         class.is-advised={play.hint is some(:undo(_))}
@@ -38,9 +40,22 @@ pub view Deck(on.browse) {
       <button class="ghost" disabled={play.game.is_won()} on.click={play.ask_for_hint()}>
         <Icon name={icons.lightbulb}/>"Hint"
       </button>
+      if play.place is :made(made) { <MadeTools made={made}/> }
     </div>
     <RopeButton side={:right}/>
   </footer>
+}
+
+view MadeTools(made: Made) {
+  live is_the_draft = draft.layout.map(it => made_id(it)) == made_id(made.puzzle.layout)
+
+  <div class="more">
+    if @is_the_draft {
+      <button class="ghost" on.click={draft.open()}>
+        <Icon name={icons.pencil}/>"Back to the draft"
+      </button>
+    }
+  </div>
 }
 
 view RopeButton(side: Side) {

@@ -2,6 +2,7 @@
 import router
 import storage
 import worker
+import ./draft
 import ./kept
 import ./library
 import ./rules/atlas
@@ -82,11 +83,13 @@ fn place_in_address() -> Place? {
 
 // The address names the shore from the start, so that it can be reloaded or sent to a friend.
 task name_shore_in_address {
-  restart on @place
+  restart on @place, draft.is_open
 
-  match @place {
-    :numbered(number) => router.replace("?shore={number}")
-    :made(made) => router.replace("?made={link.write(made.design())}")
+  match (@place, draft.is_open) {
+    (:numbered(number), false) => router.replace("?shore={number}")
+    (:numbered(number), true) => router.replace("?shore={number}&draft")
+    (:made(made), false) => router.replace("?made={link.write(made.design())}")
+    (:made(made), true) => router.replace("?made={link.write(made.design())}&draft")
   }
 }
 

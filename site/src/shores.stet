@@ -2,6 +2,7 @@
 import icons { Icon }
 import storage
 import widgets/dialog { Dialog }
+import ./draft
 import ./library { Entry }
 import ./play
 import ./rules/atlas
@@ -13,6 +14,12 @@ import ./stars { Stars }
 pub view Shores(on.close) {
   fn choose(place: Place) {
     play.choose(place)
+    draft.close()
+    on.close()
+  }
+
+  fn open_editor() {
+    draft.open()
     on.close()
   }
 
@@ -35,7 +42,7 @@ pub view Shores(on.close) {
         <Icon name={icons.sailboat}/>"Sail to an uncharted shore"
       </button>
     </footer>
-    <MadeShores on.choose={choose(:made(value))}/>
+    <MadeShores on.choose={choose(:made(value))} on.make={open_editor()}/>
     <UnchartedWins on.choose={choose(:numbered(value))}/>
   </Dialog>
 }
@@ -59,7 +66,7 @@ view Tile(number: tour.Number, on.choose) {
   </button>
 }
 
-view MadeShores(on.choose: Made) {
+view MadeShores(on.choose: Made, on.make) {
   var entries = library.entries()
   live other_tabs = storage.watch(made_prefix, on.outside_change: @entries = library.entries())
   live present = play.place.id()
@@ -87,7 +94,7 @@ view MadeShores(on.choose: Made) {
   }
 
   <section class="made" tabindex="-1">
-    <header><h3>"Made shores"</h3></header>
+    <header><h3>"Made shores"</h3><DraftButtons on.make={on.make()}/></header>
     if @entries.is_empty() {
       <p class="muted">
         "Those that you make and play, or open by a friend's link, are listed here."
@@ -108,6 +115,31 @@ view MadeShores(on.choose: Made) {
       }
     </ol>
   </section>
+}
+
+view DraftButtons(on.make) {
+  fn begin() {
+    if draft.design is some(kept) {
+      detail = "There's only one draft, so a copy of this shore would replace “{kept.title()}”."
+      question = "Begin another draft?"
+      if not await dialog.confirm(
+        question,
+        detail: detail,
+        accept: "Replace the draft",
+        is_destructive: true,
+      ) {
+        return
+      }
+    }
+
+    draft.begin()
+    await on.make()
+  }
+
+  if draft.design is not none {
+    <button on.click={on.make()}><Icon name={icons.pencil}/>"Resume the draft"</button>
+  }
+  <button on.click={await begin()}><Icon name={icons.hammer}/>"Make a shore"</button>
 }
 
 view MadeTile(entry: Entry, is_present: Bool, on.choose) {

@@ -1,8 +1,13 @@
 // The canvas, and the loop that paints it.
 import browser
 import ./deck
+import ./draft
+import ./hand
 import ./play
+import ./rules/game { Game }
 import ./rules/grid { Side }
+import ./rules/ring { Ring }
+import ./rules/shore { Daylight }
 import ./scene/camera { Camera }
 import ./scene/color
 import ./scene/easel { Easel }
@@ -12,7 +17,19 @@ import ./scene/preview
 import ./scene/space { Pixel, Vector, eased }
 import ./words
 
-live field = Field(play.place.ring(), play.shore.game.board.ground)
+// The shore that's in the picture, as it starts.
+data Subject { ring: Ring, start: Game, daylight: Daylight }
+
+live subject = match draft.design {
+  some(it) if draft.is_open => Subject {
+    ring: it.layout.ring,
+    start: it.layout.game(),
+    daylight: it.daylight,
+  }
+  else => Subject { ring: play.place.ring(), start: play.shore.game, daylight: play.shore.daylight }
+}
+
+live field = Field(@subject.ring, @subject.start.board.ground)
 
 pub var is_overhead = false
 
@@ -38,7 +55,7 @@ fn camera_for(width: F64, height: F64) -> Camera {
   Camera.fitting(@field.bounds, width, height, eased(@overhead))
 }
 
-fn ground_under(event: PointerEvent) -> Vector {
+pub fn ground_under(event: PointerEvent) -> Vector {
   camera_for(event.width, event.height).ground_at(Pixel { x: event.x, y: event.y })
 }
 
@@ -66,8 +83,13 @@ fn keep_painting(canvas: HTMLCanvasElement) {
 
     camera = camera_for(F64(canvas.client_width), F64(canvas.client_height))
     seconds = if play.wants_stillness() { 0.0 } else { now / 1000.0 }
-    frame = Frame { game: play.game, motion: play.reel.current(), focus: @focus, seconds }
-    easel.paint(@field, camera, color.palette(play.shore.daylight), frame)
+    frame = if draft.is_open {
+      Frame { game: @subject.start, motion: none, focus: none, seconds, sketch: hand.sketch }
+    } else {
+      Frame { game: play.game, motion: play.reel.current(), focus: @focus, seconds }
+    }
+
+    easel.paint(@field, camera, color.palette(@subject.daylight), frame)
   }
 }
 
@@ -81,10 +103,10 @@ pub view Stage() {
     on.pointerleave={@pointer = none}
     on.click={if rope_at(ground_under(event)) is some(side) { play.pull(side) }}
   >
-    <canvas
-      role="img"
-      aria-label={words.picture(play.game)}
-      on.mount={await keep_painting(element)}
-    ></canvas>
+    <Picture description={words.picture(play.game)}/>
   </div>
+}
+
+pub view Picture(description: Str) {
+  <canvas role="img" aria-label={description} on.mount={await keep_painting(element)}></canvas>
 }

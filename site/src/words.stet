@@ -1,9 +1,10 @@
 // What the page says about a game.
 import ./rules/board { Board, Outcome }
 import ./rules/game { Game, filling }
-import ./rules/grid { Side }
+import ./rules/grid { Point, Side }
+import ./rules/layout { Kind, Layout, Refusal }
 import ./rules/search { Hint }
-import ./rules/statue { Statue }
+import ./rules/statue { Statue, Width }
 import ./scene/figure
 
 // Names a statue, as "the Elder", or as "a Child" where there are two.
@@ -75,6 +76,37 @@ pub fn picture(game: Game) -> Text {
   lines.join(" ")
 }
 
-fn whereabouts(statue: Statue) -> Text {
-  "with its left corner at row {statue.left.row()}, column {statue.left.column()}"
+fn whereabouts(statue: Statue) -> Text { "with its left corner at {position(statue.left)}" }
+
+fn position(point: Point) -> Text { "row {point.row()}, column {point.column()}" }
+
+// The editor's picture in words, which has the rocks too.
+pub fn layout(shown: Layout) -> Text {
+  rocks = shown.rocks.map(rock => "A rock is at {position(rock)}.")
+  ([picture(shown.game())] + rocks).join(" ")
+}
+
+// Says where the editor's cursor is, and what's there.
+pub fn spot(point: Point, shown: Layout) -> Text {
+  if not shown.ring.has(point) { return "" }
+  statues = shown.statues().filter(it => it.covers(point)).map(it => piece(:statue, it.width))
+  platforms = shown.platforms().filter(it => it.covers(point)).map(it => piece(:platform, it.width))
+  there = if shown.rocks.has(point) { "a rock" } else { (statues + platforms).join(", on ") }
+  if there.is_empty() { position(point) } else { "{position(point)}: {there}" }
+}
+
+fn piece(kind: Kind, width: Width) -> Text {
+  if kind == :statue { "the {figure.name(width)}" } else { "the {figure.name(width)}'s platform" }
+}
+
+pub fn refusal(reason: Refusal) -> Text {
+  "That can't be done: " + match reason {
+    :too_few => "a shore needs at least two statues."
+    :too_many => "a shore has at most three statues."
+    :outside_ring => "the ring of rocks stays as it is, so work inside it."
+    :on_rock(kind, width) => "{piece(kind, width)} would be on a rock."
+    :touching(kind, a, b) if a == b => "two {kind.name}s would share a grid point."
+    :touching(kind, a, b) => "{piece(kind, a)} and {piece(kind, b)} would share a grid point."
+    :no_room_for_platform(width) => "there would be no room for {piece(:platform, width)}."
+  }
 }

@@ -35,3 +35,17 @@ fn filled_in(ground: Ground) -> Inside {
 pub fn Ring.points(self) -> read Inside { insides[@number - 1] }
 
 pub fn Ring.has(self, point: Point) -> Bool { @points().has(point) }
+
+pub fn Ring.middle(self) -> Point {
+  row = @points().filter(it => it.r == @points()[@points().size / 2].r)
+  row[row.size / 2]
+}
+
+// The point inside the ring that's nearest to some rows down and some steps east of another. From
+// row to row it zigzags between two columns, so that going up undoes going down.
+pub fn Ring.step(self, from: Point, rows: Int, across: Int) -> Point {
+  row = from.row() + rows
+  column = 2 * ((from.column() - 1).floor_div(2) + across) + 1 + (row - 1).floor_mod(2)
+  @points().min_by(it => ((it.row() - row).abs(), (it.column() - column).abs()))
+    else panic("a ring has points inside it")
+}

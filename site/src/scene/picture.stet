@@ -11,13 +11,17 @@ import ./headland
 import ./motion { Motion }
 import ./preview
 import ./seascape
+import ./sketch { Sketch, draw_points }
 import ./solid { Solid, draw_with_shadows, silhouette }
 import ./space { Vector, around, base_of }
 import ./stance { Stance }
 import ./teams { Team }
 
 // All that changes from one frame to the next. `focus` is the rope that the player is considering.
-pub data Frame { game: Game, motion: Motion?, focus: Side?, seconds: F64 }
+// Only the editor has a `sketch`.
+pub data Frame { game: Game, motion: Motion?, focus: Side?, seconds: F64, sketch: Sketch? = none }
+
+fn Frame.shows_marks(self) -> Bool { @motion is none and @sketch is none and not @game.is_won() }
 
 // A statue as it's shown. `resting` is where it stands, unless it's on the move.
 data Actor { stance: Stance, resting: Statue? }
@@ -57,6 +61,7 @@ pub fn paint_land(brush: Brush, field: Field) {
 pub fn paint_play(brush: Brush, field: Field, frame: Frame) {
   actors = frame.actors()
   resting = actors.filter_map(actor => actor.resting)
+  if frame.sketch is not none { draw_points(brush, frame.game.board.ground) }
   for platform in frame.game.platforms {
     draw_platform(brush, platform, filling(platform, resting))
   }
@@ -68,6 +73,7 @@ pub fn paint_play(brush: Brush, field: Field, frame: Frame) {
   }
 
   draw_marks_in_air(brush, frame)
+  if frame.sketch is some(marks) { marks.draw(brush) }
 }
 
 fn draw_marks_on_ground(brush: Brush, frame: Frame) {
@@ -75,7 +81,7 @@ fn draw_marks_on_ground(brush: Brush, frame: Frame) {
     for statue in motion.board.statues {
       preview.draw_swing(brush, statue, motion.side, opacity: 0.7 * motion.effort())
     }
-  } else if not frame.game.is_won() {
+  } else if frame.shows_marks() {
     preview.draw_landings(brush, frame.game.board, frame.focus)
   }
 }
@@ -85,7 +91,7 @@ fn draw_marks_in_air(brush: Brush, frame: Frame) {
     if motion.is_backward { return }
     draw_dust(brush, motion)
     preview.draw_obstacles(brush, motion.board, motion.side)
-  } else if not frame.game.is_won() {
+  } else if frame.shows_marks() {
     for side in Side.all { preview.draw_obstacles(brush, frame.game.board, side) }
   }
 }
@@ -108,9 +114,7 @@ fn draw_stones(brush: Brush, field: Field, frame: Frame, actors: [Actor]) {
 
   // The marks and the pegs are drawn again on the statues, so that they show through.
   brush.within(statues.flat_map(prop => silhouette(brush, prop.solids)), () => {
-    if frame.motion is none and not frame.game.is_won() {
-      preview.draw_hidden_marks(brush, frame.game.board)
-    }
+    if frame.shows_marks() { preview.draw_hidden_marks(brush, frame.game.board) }
 
     for actor in actors { draw_hidden_pegs(brush, actor.stance) }
   })

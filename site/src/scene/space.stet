@@ -43,6 +43,17 @@ pub fn place_of(point: Point) -> Vector {
   Vector { x: F64(point.q) + F64(point.r) / 2.0, y: F64(point.r) * row_gap }
 }
 
+// The grid point that's nearest to a place, or to the edge of the grid if it's far out at sea.
+pub fn nearest_point(place: Vector) -> Point {
+  above = (place.y / row_gap).floor().to_int_clamped(-100, 100)
+  choices = [above, above + 1].map(r => {
+    Point { q: (place.x - F64(r) / 2.0).round().to_int_clamped(-100, 100), r }
+  })
+
+  (first, second) = (place_of(choices[0]) - place, place_of(choices[1]) - place)
+  choices[if first.length() <= second.length() { 0 } else { 1 }]
+}
+
 // The left corner, the right corner and the toe.
 pub fn base_of(statue: Statue) -> List<Vector> {
   [place_of(statue.left), place_of(statue.corner(:right)), place_of(statue.toe())]

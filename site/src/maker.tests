@@ -1,0 +1,44 @@
+// What the editor's tests do and read, as someone who makes a shore would.
+import test_tabs { BrowserTab, becomes_true, css }
+import ./player { field_of }
+import ./rules/atlas
+import ./scene/camera { Camera }
+import ./scene/space { Pixel, Vector }
+
+pub data Maker { tab: BrowserTab, number: atlas.Number }
+
+// Opens the editor on a copy of the numbered shore that a tab is on.
+pub fn make(tab: BrowserTab, number: atlas.Number) -> Maker {
+  tab.click("Shores")
+  tab.click("Make a shore")
+  Maker { tab, number }
+}
+
+// Where a place is on the canvas, in the usual view. `z` is a height above it.
+pub fn Maker.pixel(self, row: Int, column: Int, z: F64 = 0.0) -> Pixel {
+  box = @tab.bounding_box(css("canvas"))
+  camera = Camera.fitting(field_of(@number).bounds, box.width, box.height, 0.0)
+  camera.project(Vector { x: F64(column - 1) / 2.0, y: F64(row - 1) * 0.866, z })
+}
+
+pub fn Maker.point_at(self, row: Int, column: Int, z: F64 = 0.0) {
+  pixel = @pixel(row, column, z: z)
+  @tab.point_at(css("canvas"), pixel.x, pixel.y)
+}
+
+pub fn Maker.press(self, row: Int, column: Int, z: F64 = 0.0) {
+  @point_at(row, column, z: z)
+  @tab.pointer_down()
+  @tab.pointer_up()
+}
+
+pub fn Maker.switch_rock(self, row: Int, column: Int) { @press(row, column) }
+
+// What the editor says of the par, once it knows.
+pub fn Maker.par(self) -> Text {
+  expect becomes_true(5s, () => not @tab.has_text(css(".score"), "Finding"))
+  lines = @tab.texts(css(".score > *"))
+  if lines[0] == "No par" { lines[1] } else { lines[0] }
+}
+
+pub fn Maker.message(self) -> Text { @tab.texts(css(".panel .message")).join("") }
