@@ -57,8 +57,9 @@ off. Par is the fewest pulls possible, and earns three stars. Hints and undoing 
   two or three, and each comes and goes with a platform of its width, which faces inland.
 - A change is refused, with the reason, if a statue or platform would be on a rock, or two statues or two
   platforms would share a grid point. A platform may lie under a statue.
-- A statue is placed by its left corner, and turns on it. A new one faces inland, and its platform goes
-  to the nearest place with room, under a statue only if it has to. With no room, the statue is refused.
+- A statue is placed by its left corner, and turns on it. A new one faces as nearly inland as it has
+  room to. Its platform goes to the nearest place with room, under a statue only if it has to, and if
+  there's none the statue is refused.
 - Every change to the layout can be undone and redone, until a reload or another tab's change to the
   draft. Undo leaves the name alone. Editing alters no best or unfinished game.
 - A name is one line of up to 30 characters, counted as Unicode code points, and is shown as typed. A blank

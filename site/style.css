@@ -51,7 +51,6 @@
 }
 
 .whereabouts:empty { padding: 0 }
-.whereabouts::first-letter { text-transform: uppercase }
 
 .stage > header {
   position: absolute;

@@ -2,8 +2,10 @@
 import icons { Icon }
 import widgets/dialog { Dialog }
 import widgets/shortcuts
+import ./draft
 import ./keys
 import ./rules/progress { near_par }
+import ./workbench
 
 pub view Help(on.close) {
   <Dialog class="help" aria-label="How to play" on.close={on.close()}>
@@ -34,7 +36,15 @@ pub view Help(on.close) {
         "Par is the fewest pulls possible, and earns three stars. Up to {near_par} more earns two."
       </li>
     </ul>
-    <shortcuts.Sheet class="keys" commands={keys.commands}/>
+    if draft.is_open {
+      <h3>"Making a shore"</h3>
+      <p>
+        "Choose a tool, and press on the picture. A statue or platform is placed by its left corner. With the keyboard, the arrows move the cursor, and Enter presses there."
+      </p>
+      <shortcuts.Sheet class="keys" commands={workbench.commands}/>
+    } else {
+      <shortcuts.Sheet class="keys" commands={keys.commands}/>
+    }
   </Dialog>
 }
 

@@ -32,7 +32,20 @@ pub fn Maker.press(self, row: Int, column: Int, z: F64 = 0.0) {
   @tab.pointer_up()
 }
 
-pub fn Maker.switch_rock(self, row: Int, column: Int) { @press(row, column) }
+pub fn Maker.switch_rock(self, row: Int, column: Int) {
+  @tab.click("Rocks")
+  @press(row, column)
+}
+
+// Chooses a piece or a new statue by its button, and presses where its left corner should go.
+pub fn Maker.place(self, button: Str, row: Int, column: Int) {
+  @tab.click(button)
+  @press(row, column)
+}
+
+pub fn Maker.turn(self, side: Str, times: Int) {
+  for _ in 0..times { @tab.click("Turn {side}") }
+}
 
 // What the editor says of the par, once it knows.
 pub fn Maker.par(self) -> Text {

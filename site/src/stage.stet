@@ -51,7 +51,7 @@ fn swing_view(seconds: F64) {
   @overhead = (@overhead + (if @is_overhead { step } else { -step })).clamp(0.0, 1.0)
 }
 
-fn camera_for(width: F64, height: F64) -> Camera {
+pub fn camera_for(width: F64, height: F64) -> Camera {
   Camera.fitting(@field.bounds, width, height, eased(@overhead))
 }
 

@@ -92,11 +92,24 @@ pub fn spot(point: Point, shown: Layout) -> Text {
   statues = shown.statues().filter(it => it.covers(point)).map(it => piece(:statue, it.width))
   platforms = shown.platforms().filter(it => it.covers(point)).map(it => piece(:platform, it.width))
   there = if shown.rocks.has(point) { "a rock" } else { (statues + platforms).join(", on ") }
-  if there.is_empty() { position(point) } else { "{position(point)}: {there}" }
+  sentence(if there.is_empty() { position(point) } else { "{position(point)}: {there}" })
 }
 
 fn piece(kind: Kind, width: Width) -> Text {
   if kind == :statue { "the {figure.name(width)}" } else { "the {figure.name(width)}'s platform" }
+}
+
+pub fn how_to_place(kind: Kind, width: Width) -> Text {
+  corner = if kind == :statue { "the one with the red peg" } else { "its eastern one" }
+  "Press where {piece(kind, width)} should have its left corner, {corner}."
+}
+
+// Names a pair's statue, as "Elder", or as "Child 2" where there are twins.
+pub fn label(pair: Size, shown: Layout) -> Text {
+  widths = shown.statues().map(it => it.width)
+  name = figure.name(widths[pair])
+  if widths.count(it => it == widths[pair]) == 1 { return name }
+  "{name} {widths[..pair + 1].count(it => it == widths[pair])}"
 }
 
 pub fn refusal(reason: Refusal) -> Text {

@@ -3,7 +3,7 @@ import codec
 import sha256
 import ./board { Board, Ground, are_apart }
 import ./game { Game, Platform }
-import ./grid { Point, Side, inland }
+import ./grid { Facing, Point, Side, inland }
 import ./ring { Inside, Ring }
 import ./statue { Statue, Width }
 
@@ -139,6 +139,17 @@ pub fn Layout.base(self, piece: Piece) -> Statue {
   if piece.kind == :statue { @pairs[piece.pair].statue } else { @pairs[piece.pair].platform() }
 }
 
+pub fn Layout.pieces(self) -> List<Piece> {
+  var pieces = List<Piece>()
+  for pair in 0..@pairs.size { pieces += Kind.all.map(kind => Piece { kind, pair }) }
+  pieces
+}
+
+// Where a statue stands on a platform, this is the statue.
+pub fn Layout.piece_at(self, point: Point) -> Piece? {
+  @pieces().filter(piece => @base(piece).covers(point)).min_by(piece => Int(piece.kind))
+}
+
 // A point is where the left corner goes, and a statue turns on that corner too.
 pub type Change =
   | switch_rock(Point)
@@ -162,7 +173,7 @@ pub fn Layout.changed(self, change: Change) -> Layout fails Refusal {
       if not @ring.has(point) { fail :outside_ring }
       rocks = @ring.points().filter(it => @rocks.has(it) != (it == point))
     }
-    :add(width, left) => pairs.push(@new_pair(Statue { left, facing: inland, width }))
+    :add(width, left) => pairs.push(@new_pair(@newcomer(width, left)))
     :remove(pair) => _ = pairs.remove(pair)
     :move(Piece { kind: :statue, pair }, left) => pairs[pair].statue.left = left
     :move(Piece { kind: :platform, pair }, left) => pairs[pair].home = left
@@ -170,6 +181,17 @@ pub fn Layout.changed(self, change: Change) -> Layout fails Refusal {
   }
 
   Layout.of(@ring, rocks, pairs)
+}
+
+// A new statue faces inland, or else as near to that as it has room to.
+pub fn Layout.newcomer(self, width: Width, left: Point) -> Statue {
+  for facing in [inland, Facing.south_east, :south_west, :north_east, :north_west, :north] {
+    statue = Statue { left, facing, width }
+    check_room(:statue, @statues() + [statue], @ring, @rocks) catch _ { continue }
+    return statue
+  }
+
+  Statue { left, facing: inland, width }
 }
 
 // The platform goes as near as it can, and where it can be seen if there's such a place.

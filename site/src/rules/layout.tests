@@ -41,6 +41,10 @@ test "there are two statues or three, and each comes and goes with its platform"
   expect three.changed(:remove(1)).platforms().map(it => Int(it.width)) == [1, 1]
 }
 
+test "a new statue that has no room to face inland faces another way" {
+  expect copy_of(1).changed(:add(1, at(4, 2))).statues()[2].facing == :north_east
+}
+
 test "a new platform lies under its statue if it must, and with no room the statue is refused" {
   pairs = copy_of(1).pairs
   spare = Statue { left: at(5, 9), facing: :south, width: 1 }
@@ -77,7 +81,14 @@ test "a change does just what it says, and is refused just when the board would 
     } else {
       open.add(point)
     }
-    :add(width, left) => statues.push(Statue { left, facing: :south, width })
+    :add(width, left) => {
+      // Those nearest to inland come first, and of two as near, the one to the east.
+      choices = Facing.all.reversed()
+        .sorted_by(facing => (Int(facing) - Int(inland)).abs())
+        .map(facing => Statue { left, facing, width })
+      fitting = choices.first_where(it => Board.of(layout.ground(), statues + [it]) is not none)
+      statues.push(fitting else choices[0])
+    }
     :remove(pair) => _ = (statues.remove(pair), platforms.remove(pair))
     :move(piece, left) => {
       edit bases = if piece.kind == :statue { statues } else { platforms }
