@@ -132,6 +132,9 @@
 .rope:enabled:hover { filter: brightness(1.12) }
 .rope:enabled:active { box-shadow: inset 0 3px rgb(0 0 0 / 0.25) }
 
+/* In its usual corner, a toast would cover a rope's button. */
+.toasts { --toasts-inset: 6.5rem 1rem auto auto }
+
 .stage nav { display: flex; gap: 0.35rem; margin-inline-start: 0.5rem }
 
 .stage nav button {

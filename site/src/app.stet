@@ -1,6 +1,7 @@
 // Walking the Statues: a puzzle in which two ropes rock several stone figures to their platforms.
 import icons { Icon }
 import widgets/dialog { ConfirmDialog }
+import widgets/toasts { ToastList }
 import widgets/tooltips { Tooltips }
 import ./deck { Deck }
 import ./draft
@@ -39,6 +40,7 @@ view Page() {
     if @popup == :shores { <Shores on.close={@popup = none}/> }
     if @popup == :help { <Help on.close={@popup = none}/> }
     <ConfirmDialog/>
+    <ToastList/>
     <Tooltips/>
   </main>
 }

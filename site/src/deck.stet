@@ -5,6 +5,7 @@ import ./play
 import ./result { Result }
 import ./rules/grid { Side }
 import ./rules/place { Made, made_id }
+import ./share { CopyLink }
 
 // The rope whose button the pointer is over.
 pub var hovered_rope: Side? = none
@@ -50,6 +51,7 @@ view MadeTools(made: Made) {
   live is_the_draft = draft.layout.map(it => made_id(it)) == made_id(made.puzzle.layout)
 
   <div class="more">
+    <CopyLink class="ghost" made={made}/>
     if @is_the_draft {
       <button class="ghost" on.click={draft.open()}>
         <Icon name={icons.pencil}/>"Back to the draft"

@@ -35,6 +35,8 @@
 .buttons button { flex: 1 1 auto; padding-inline: 0.45rem; touch-action: manipulation }
 .buttons [aria-pressed="true"] { border-color: var(--gold); background: rgb(255 211 77 / 0.16); color: var(--gold) }
 .finish { margin-top: auto }
+.launch { align-items: stretch }
+.launch > :global(button) { flex: 1 1 0; height: auto }
 
 fieldset { display: flex; flex-direction: column; gap: 0.3rem; min-width: 0; margin: 0; padding: 0; border: 0 }
 legend { position: absolute; clip-path: inset(50%) }
@@ -77,5 +79,5 @@ legend { position: absolute; clip-path: inset(50%) }
   .tools-row button:nth-child(-n + 2) { flex-basis: 40% }
   .pair { flex-basis: 100% }
   .pair button { flex-basis: 50% }
-  .finish .primary { flex-basis: 100%; min-height: 3.4rem; font-size: 1.2rem; font-weight: 700 }
+  .launch .primary { min-height: 3.4rem; font-size: 1.2rem; font-weight: 700 }
 }

@@ -6,6 +6,7 @@ import ./rules/design { Design, cut_to_fit, longest_name }
 import ./rules/layout { Layout, Piece }
 import ./rules/puzzle { most_pulls }
 import ./scene/figure
+import ./share { CopyLink }
 import ./words
 import ./workbench { Workbench }
 
@@ -46,6 +47,9 @@ pub view Editor(design: Design, children: view()) {
         <Icon name={icons.redo_2}/><span class="roomy">"Redo"</span>
       </button>
       <button class="ghost" on.click={draft.close()}>"Close editor"</button>
+    </div>
+    <div class="buttons launch">
+      <CopyLink made={draft.made}/>
       <button class="primary" disabled={draft.made is none} on.click={draft.try_out()}>
         <Icon name={icons.play}/>"Play"
       </button>
