@@ -40,7 +40,7 @@ pub fn rename(name: Name) { save(Design { ..@design else return, name }) }
 
 pub fn change(wanted: Change) { go_on_to((@layout else return).changed(wanted)) }
 
-fn go_on_to(after: Layout) {
+pub fn go_on_to(after: Layout) {
   before = @design else return
   if after == before.layout { return }
   @history.record(before.layout)

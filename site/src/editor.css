@@ -34,6 +34,7 @@
 .buttons { display: flex; flex-wrap: wrap; align-items: center; gap: 0.3rem }
 .buttons button { flex: 1 1 auto; padding-inline: 0.45rem; touch-action: manipulation }
 .buttons [aria-pressed="true"] { border-color: var(--gold); background: rgb(255 211 77 / 0.16); color: var(--gold) }
+.request select { flex: 0 1 6.5rem; width: auto; min-width: 0 }
 .finish { margin-top: auto }
 .launch { align-items: stretch }
 .launch > :global(button) { flex: 1 1 0; height: auto }

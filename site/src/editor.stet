@@ -4,7 +4,7 @@ import ./draft
 import ./hand { Tool }
 import ./rules/design { Design, cut_to_fit, longest_name }
 import ./rules/layout { Layout, Piece }
-import ./rules/puzzle { most_pulls }
+import ./rules/puzzle { Par, most_pulls }
 import ./scene/figure
 import ./share { CopyLink }
 import ./words
@@ -18,14 +18,15 @@ pub view Editor(design: Design, children: view()) {
     <Workbench layout={design.layout}/>
     <header>
       <NameField name={design.name}/>
-      <Par/>
+      <Verdict/>
       children()
     </header>
   </div>
   <section class="panel" aria-label="Editor">
-    <p class="message" role="status" class.is-refusal={hand.refusal is not none}>{hand.message}</p>
+    <p class="message" role="status" class.is-refusal={hand.is_refused}>{hand.message}</p>
     <Tools/>
     <Pieces layout={design.layout}/>
+    <ParRequest/>
     if draft.is_unsaved {
       <p class="unsaved">"This browser can't save the draft, so it lasts until a reload."</p>
     }
@@ -116,6 +117,22 @@ view PieceButton(piece: Piece, children: view(), ...button) {
   <button aria-pressed={hand.chosen == piece} on.click={hand.pick_up(piece)} ...>children()</button>
 }
 
+var wanted_par: Par = 8
+
+view ParRequest() {
+  <fieldset>
+    <legend>"Ask for a par"</legend>
+    <div class="buttons request">
+      <select aria-label="Par to ask for" value={edit @wanted_par}>
+        for par in 1..=most_pulls { <option value="{par}">"Par {par}"</option> }
+      </select>
+      <button on.click={hand.ask_for_par(@wanted_par)}>
+        <Icon name={icons.wand_sparkles}/>"Place the platforms"
+      </button>
+    </div>
+  </fieldset>
+}
+
 // `maxlength` would count an emoji as two characters.
 view NameField(name: Text) {
   // A key that's one too many is ignored, and a paste that's too long is cut.
@@ -136,7 +153,7 @@ view NameField(name: Text) {
   </div>
 }
 
-view Par() {
+view Verdict() {
   live lines: (Text, Text) = match draft.verdict {
     none => ("Finding the par…", "")
     some(:playable(found)) => ("Par {found.par}", "ready to play")

@@ -1,4 +1,4 @@
-import test_tabs { css, role, wait }
+import test_tabs { BoundingBox, BrowserTab, becomes_true, css, role, wait }
 import ./maker { Maker, make }
 import ./player { link_to, listed, open, picture, pull, score }
 import ./rules/samples { at, copy_of, cove }
@@ -155,4 +155,83 @@ test "a shore can be made and played though storage is full, or its draft is dam
   tab.click("Back to the draft")
   tab.click("Undo")
   expect maker.par() == "Par 7"
+}
+
+fn ask_for(tab: BrowserTab, par: Int) {
+  tab.type("Par to ask for", "Par {par}")
+  tab.click("Place the platforms")
+  expect becomes_true(5s, () => not tab.has_text(css(".message"), "Looking"))
+}
+
+fn has_platforms_at(tab: BrowserTab, places: [(Int, Int)]) -> Bool {
+  places.all(((row, column)) => {
+    picture(tab).contains("waits, with its left corner at row {row}, column {column}.")
+  })
+}
+
+test "asking for a par moves the platforms, to another placing each time, or says that it can't" {
+  set_time_limit(120s)
+  tab = open("/?shore=7")
+  maker = make(tab, 7)
+  ask_for(tab, 6)
+  expect maker.message() == "No placing of the platforms gives par 6."
+  expect picture(tab) == words.layout(copy_of(7)) and tab.is_disabled("Undo")
+
+  ask_for(tab, 7)
+  expect has_platforms_at(tab, [(3, 15), (4, 6)]) and maker.par() == "Par 7"
+  ask_for(tab, 7)
+  expect maker.message() == "There's no other placing of the platforms with par 7."
+  tab.click("Play")
+  pull(tab, "LRRLLLL")
+  expect score(tab) == "7 pulls, par 7 · 2 of 2 home"
+  tab.click("Back to the draft")
+
+  ask_for(tab, 8)
+  (before, was_by_the_sea) = (picture(tab), has_platforms_at(tab, [(3, 9), (3, 17)]))
+  expect was_by_the_sea or has_platforms_at(tab, [(2, 14), (4, 6)])
+  ask_for(tab, 8)
+  expect has_platforms_at(tab, if was_by_the_sea { [(2, 14), (4, 6)] } else { [(3, 9), (3, 17)] })
+  expect maker.par() == "Par 8"
+  tab.click("Undo")
+  expect picture(tab) == before
+}
+
+test "a change that's made while a par is being looked for is kept, and calls that off" {
+  tab = open("/")
+  maker = make(tab, 1)
+  maker.switch_rock(2, 12)
+  tab.click("Place the platforms")
+  expect maker.message().starts_with("Looking")
+  tab.click("Undo")
+  wait(2s)
+  expect picture(tab) == words.layout(copy_of(1)) and tab.is_enabled("Redo")
+}
+
+test "in any window, the editor's controls are clear of each other and of the field" {
+  set_time_limit(120s)
+  tab = open("/?shore=12")
+  maker = make(tab, 12)
+  for (width, height) in [
+    (320, 568), (390, 800), (568, 320), (768, 1024), (900, 600), (1280, 800),
+  ] {
+    tab.resize(width, height)
+    (canvas, first, last) =
+      (tab.bounding_box(css("canvas")), maker.pixel(0, -1), maker.pixel(11, 27))
+    field = BoundingBox {
+      x: first.x,
+      y: canvas.y + first.y,
+      width: last.x - first.x,
+      height: last.y - first.y,
+    }
+
+    boxes = [field] + tab.bounding_boxes(css("input, select, button, .score, .message"))
+    for i, box in boxes { expect not boxes[..i].any(other => other.overlaps(box)) }
+    expect not tab.overflows_horizontally(css("html, .panel"))
+    if height >= 800 { expect boxes.all(box => box.y + box.height <= F64(height)) }
+  }
+}
+
+test "random clicking breaks nothing in the editor" {
+  set_time_limit(120s)
+  make(open("/?shore=8"), 8).tab.run_random_steps(80)
 }

@@ -1,8 +1,11 @@
 // What a press on the editor's picture would do, and where. The pointer and the keys move one
 // cursor.
+import worker
 import ./draft
 import ./rules/grid { Point, Side }
 import ./rules/layout { Change, Kind, Layout, Piece, Refusal, most_statues }
+import ./rules/placing
+import ./rules/puzzle { Par }
 import ./rules/statue { Statue, Width }
 import ./scene/sketch { Ghost, Sketch }
 import ./words
@@ -23,10 +26,23 @@ pub live chosen: Piece? = match (@choice, draft.layout) {
 
 live chosen_base: Statue? = @chosen.map(piece => draft.layout?.base(piece)) else none
 
-// Why the last change was refused, if that was the last thing that happened.
-pub var refusal: Text? = none
+// What came of the last thing that was tried. It's said only of the layout that it left.
+data Report { text: Text, is_refusal: Bool, layout: Layout? }
 
-pub live message = @refusal else advice()
+var last_report: Report? = none
+live report: Report? = if @last_report?.layout == draft.layout { @last_report } else { none }
+
+fn say(text: Str, is_refusal: Bool = true) {
+  @last_report = Report { text, is_refusal, layout: draft.layout }
+}
+
+pub live is_refused = @report?.is_refusal else false
+
+pub live message = if ask_for_par.running {
+  "Looking for places for the platforms…"
+} else {
+  @report?.text else advice()
+}
 
 fn advice() -> Text {
   match (@tool, @chosen, @chosen_base) {
@@ -68,16 +84,17 @@ pub fn step(rows: Int, across: Int) {
 }
 
 pub fn take_up(wanted: Tool) {
-  (@tool, @choice, @refusal) = (wanted, none, none)
+  (@tool, @choice, @last_report) = (wanted, none, none)
 
   // There's no point in choosing a place for a fourth.
   if wanted is :new_statue(_) and draft.layout?.pairs.size == most_statues {
-    (@tool, @refusal) = (:pick, words.refusal(:too_many))
+    @tool = :pick
+    say(words.refusal(:too_many))
   }
 }
 
 pub fn pick_up(piece: Piece) {
-  (@tool, @choice, @refusal) = (:carry, piece, none)
+  (@tool, @choice, @last_report) = (:carry, piece, none)
   @cursor = @chosen_base?.left
 }
 
@@ -93,12 +110,13 @@ pub fn put_down() {
 }
 
 fn attempt(change: Change) -> ignorable Bool {
+  ask_for_par.stop()
   draft.change(change) catch reason {
-    @refusal = words.refusal(reason)
+    say(words.refusal(reason))
     return false
   }
 
-  @refusal = none
+  @last_report = none
   true
 }
 
@@ -132,9 +150,28 @@ pub fn redo() { go_through_history(() => draft.redo()) }
 
 // Once a statue has come or gone, the choice might name a different one.
 fn go_through_history(go: fn()) {
+  ask_for_par.stop()
   count = draft.layout?.pairs.size
   go()
-  @refusal = none
+  @last_report = none
   put_down()
   if draft.layout?.pairs.size != count { @choice = none }
+}
+
+// Editing goes on meanwhile, so the answer is dropped unless the layout is still the same.
+pub action ask_for_par(par: Par) {
+  queue if running
+
+  subject = draft.layout else return
+  answer = await worker.run(() => placing.next(subject, par)) else placing.next(subject, par)
+  if not draft.is_open or draft.layout != subject { return }
+  put_down()
+  match answer {
+    :moved(after) => {
+      draft.go_on_to(after)
+      say("The platforms now give par {par}. Ask again for another placing.", is_refusal: false)
+    }
+    :no_other => say("There's no other placing of the platforms with par {par}.")
+    :no_placing => say("No placing of the platforms gives par {par}.")
+  }
 }
