@@ -3,7 +3,7 @@
 // change to the order of the search, or of the random draws, would swap them.
 import random { Rng }
 import ./board { Board, Ground }
-import ./game { Game, Platform }
+import ./game { Game, platforms_under }
 import ./grid { Facing, Point, inland }
 import ./search { Visit }
 import ./shore { Daylight, Shore }
@@ -56,13 +56,6 @@ fn uncharted(number: Number) -> Shore {
     if search.shortest_route(board, platforms, end.route.size - 1) is not none { continue }
     return Shore { name, advice, daylight, par: end.route.size, game: Game(board, platforms) }
   }
-}
-
-fn platforms_under(board: Board) -> List<Platform> {
-  proved require every statue in board.statues { statue.facing == inland }
-  claim result == board.statues and result.all_distinct(platform => platform)
-
-  board.statues.filter_map(statue => Platform.of(statue))
 }
 
 fn scatter_rocks(edit rng: Rng) -> Ground {

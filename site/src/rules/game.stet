@@ -6,6 +6,13 @@ import ./statue { Statue }
 // A platform is given as the statue that would fill it.
 pub type Platform = Statue where it.facing == inland
 
+pub fn platforms_under(board: Board) -> List<Platform> {
+  proved require every statue in board.statues { statue.facing == inland }
+  claim result == board.statues and result.all_distinct(platform => platform)
+
+  board.statues.filter_map(statue => Platform.of(statue))
+}
+
 pub type Filling = empty | wrong_way | filled
 
 pub fn filling(platform: Platform, statues: [Statue]) -> Filling {
@@ -47,7 +54,7 @@ pub spec fn is_fewest(board: Board, platforms: [Platform], pulls: Int) -> Bool {
 }
 
 // With a statue to spare, one that's stranded wouldn't wedge the game.
-spec fn has_a_platform_each(board: Board, platforms: [Platform]) -> Bool {
+pub spec fn has_a_platform_each(board: Board, platforms: [Platform]) -> Bool {
   platforms.size == board.statues.size and platforms.all_distinct(platform => platform)
 }
 

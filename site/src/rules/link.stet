@@ -33,14 +33,42 @@ pub fn read(code: Str) -> Design? {
 
 // A link opens exactly the shore that was shared.
 pub proof fn a_link_reads_back(design: Design) {
-  claim if write(design) returns code { read(code) == design }
+  claim if write(design) returns code and read(code) returns opened { opened == design }
+
+  if pack(design) returns bytes { codec.base64_round_trip(bytes, codec.base64_url_safe) }
 }
 
 const checksum_size = 8
 
-fn checksum(body: [u8]) -> Text { codec.hex(fnv.hash_32(body).be_bytes()) }
+fn checksum(body: [u8]) -> Text {
+  claim result.size == checksum_size
+
+  codec.hex(fnv.hash_32(body).be_bytes())
+}
+
+// The format that's described above.
+spec fn holds(bytes: [u8], design: Design) -> Bool {
+  (layout, points) = (design.layout, design.layout.ring.points())
+  (count, rocks_at) = (layout.pairs.size, 5 + 4 * layout.pairs.size)
+  bytes.size == rocks_at + layout.rocks.size + design.name.size
+    and bytes[0] == layout.ring.number
+    and bytes[1] == Int(design.daylight)
+    and bytes[2] == count
+    and bytes[3] == layout.rocks.size
+    and bytes[4] == design.name.size
+    and (every i, pair in layout.pairs {
+      points.get(bytes[5 + i]) == pair.statue.left
+        and bytes[5 + count + i] == pair.statue.width
+        and bytes[5 + 2 * count + i] == Int(pair.statue.facing)
+        and points.get(bytes[5 + 3 * count + i]) == pair.home
+    })
+    and (every i, rock in layout.rocks { points.get(bytes[rocks_at + i]) == rock })
+    and bytes[rocks_at + layout.rocks.size..] == design.name.bytes
+}
 
 fn pack(design: Design) -> List<u8> {
+  claim holds(result, design)
+
   (ring, rocks, pairs) = (design.layout.ring, design.layout.rocks, design.layout.pairs)
   head = [ring.number, Int(design.daylight), pairs.size, rocks.size, design.name.size]
   concat([
@@ -55,10 +83,16 @@ fn pack(design: Design) -> List<u8> {
 }
 
 fn byte_for(point: Point, ring: Ring) -> u8 {
+  claim ring.points().get(result) == point
+
   u8(ring.points().find(point) else panic("a layout lies inside its ring"))
 }
 
 fn unpack(bytes: [u8]) -> Design? {
+  claim every design: Design {
+    if holds(bytes, design) { result == design }
+  }
+
   if bytes.size < 5 { return none }
   ring = Ring { number: try RingNumber.of(bytes[0]) }
   daylight = try Daylight.all.get(bytes[1])
@@ -69,6 +103,10 @@ fn unpack(bytes: [u8]) -> Design? {
 
   var pairs = List<Pair>(), rocks = List<Point>()
   for i in 0..count {
+    invariant every design: Design {
+      if holds(bytes, design) { pairs == design.layout.pairs[..i] }
+    }
+
     statue = Statue {
       left: try ring.points().get(bytes[5 + i]),
       width: try Width.of(bytes[5 + count + i]),
@@ -78,7 +116,20 @@ fn unpack(bytes: [u8]) -> Design? {
     pairs.push(Pair { statue, home: try ring.points().get(bytes[5 + 3 * count + i]) })
   }
 
-  for byte in bytes[rocks_at..name_at] { rocks.push(try ring.points().get(byte)) }
+  for i, byte in bytes[rocks_at..name_at] {
+    invariant every design: Design {
+      if holds(bytes, design) { rocks == design.layout.rocks[..i] }
+    }
+
+    rocks.push(try ring.points().get(byte))
+  }
+
+  prove every design: Design {
+    if holds(bytes, design) {
+      ring == design.layout.ring and pairs == design.layout.pairs and rocks == design.layout.rocks
+    }
+  }
+
   layout = Layout.of(ring, rocks, pairs) catch _ { return none }
   Design { name: try Name.of(try bytes[name_at..].utf8()), daylight, layout }
 }

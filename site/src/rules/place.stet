@@ -32,6 +32,7 @@ pub fn Place.shore(self) -> Shore {
 
   // However a made shore came here, it can be won in the par that's shown, and in no fewer pulls.
   claim if self is :made(_) { result.has_true_par() }
+  claim if self is :made(made) { identical(result.game, made.puzzle.layout.game()) }
 
   match self {
     :numbered(number) => atlas.shore(number)
