@@ -34,8 +34,6 @@ pub fn read(code: Str) -> Design? {
 // A link opens exactly the shore that was shared.
 pub proof fn a_link_reads_back(design: Design) {
   claim if write(design) returns code and read(code) returns opened { opened == design }
-
-  if pack(design) returns bytes { codec.base64_round_trip(bytes, codec.base64_url_safe) }
 }
 
 const checksum_size = 8

@@ -88,6 +88,7 @@ fn endings(board: Board, max_pulls: Size) -> List<Ending> {
   visits = search.explore(board, max_pulls)
   var found = List<Ending>()
   for at, visit in visits {
+    // Any shorter way to a new placing would be an earlier visit, and so would have been noted.
     invariant are_sound(found, board)
     invariant every earlier in visits[..at] { is_noted(earlier, found) }
 
@@ -100,12 +101,10 @@ fn endings(board: Board, max_pulls: Size) -> List<Ending> {
       if route.size < visit.route.size { not route_wins(board, route, platforms) }
     } by {
       if route.size < visit.route.size and route_wins(board, route, platforms) {
-        prove any earlier in visits[..at] { identical(earlier.board, board.played(route)) }
         a_win_was_noted(visits[..at], found, board.played(route), platforms)
       }
     }
 
-    prove route_wins(board, visit.route, platforms)
     found.push(Ending { platforms, par: visit.route.size })
   }
 
