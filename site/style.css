@@ -132,6 +132,9 @@
 .rope:enabled:hover { filter: brightness(1.12) }
 .rope:enabled:active { box-shadow: inset 0 3px rgb(0 0 0 / 0.25) }
 
+/* A question may name a shore, whose name can be one long word. */
+dialog.confirm { overflow-wrap: anywhere }
+
 /* In its usual corner, a toast would cover a rope's button. */
 .toasts { --toasts-inset: 6.5rem 1rem auto auto }
 

@@ -12,7 +12,10 @@ import ./workbench { Workbench }
 
 // Its children are the page's menu.
 pub view Editor(design: Design, children: view()) {
-  task begin_empty_handed { hand.take_up(:pick) }
+  task begin_empty_handed {
+    hand.take_up(:pick)
+    hand.point_at(none)
+  }
 
   <div class="stage">
     <Workbench layout={design.layout}/>

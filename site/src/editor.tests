@@ -122,6 +122,38 @@ test "the draft is kept through a reload, Shores offers to resume it, and anothe
   expect tab.is_disabled("Undo")
 }
 
+test "a draft's best stays with its layout, through a new name and a rock that comes and goes" {
+  set_time_limit(300s)
+  tab = open("/")
+  maker = make(tab, 1)
+  maker.switch_rock(2, 12)
+  expect maker.par() == "Par 7"
+  tab.click("Play")
+  pull(tab, "LLRLLLRRLR")
+  tab.click("Back to the draft")
+  tab.type("Name", "Cove")
+  tab.click("Play")
+  expect listed(tab) == ["Cove best 10, par 7"] and score(tab).starts_with("0 pulls,")
+
+  for (par, list) in [
+    ("Par 10", ["Cove par 10", "Cove best 10, par 7"]),
+    ("Par 7", ["Cove best 10, par 7", "Cove par 10"]),
+  ] {
+    tab.click("Back to the draft")
+    maker.switch_rock(4, 2)
+    expect maker.par() == par
+    tab.click("Play")
+    expect listed(tab) == list.map(line => "{line}")
+  }
+}
+
+test "the question about a draft with the longest name fits a phone" {
+  tab = open(link_to(cove(), name: "W".repeat(30)))
+  tab.resize(320, 568)
+  for _ in 0..2 { _ = make(tab, 1) }
+  expect tab.is_visible("Replace the draft") and not tab.overflows_horizontally(css("dialog"))
+}
+
 test "a copy of a made shore keeps its name, and a rock against its ring can be taken away" {
   tab = open(link_to(cove().changed(:switch_rock(at(4, 2))), name: "Rocky"))
   expect not tab.is_visible("Back to the draft")

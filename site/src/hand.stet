@@ -24,7 +24,7 @@ pub live chosen: Piece? = match (@choice, draft.layout) {
   else => none
 }
 
-live chosen_base: Statue? = @chosen.map(piece => draft.layout?.base(piece)) else none
+pub live chosen_base: Statue? = @chosen.map(piece => draft.layout?.base(piece)) else none
 
 // What came of the last thing that was tried. It's said only of the layout that it left.
 data Report { text: Text, is_refusal: Bool, layout: Layout? }
@@ -169,7 +169,10 @@ pub action ask_for_par(par: Par) {
   match answer {
     :moved(after) => {
       draft.go_on_to(after)
-      say("The platforms now give par {par}. Ask again for another placing.", is_refusal: false)
+      say(
+        "The platforms now give par {par}. Ask again to look for another placing.",
+        is_refusal: false,
+      )
     }
     :no_other => say("There's no other placing of the platforms with par {par}.")
     :no_placing => say("No placing of the platforms gives par {par}.")

@@ -120,7 +120,8 @@ view MadeShores(on.choose: Made, on.make) {
 view DraftButtons(on.make) {
   fn begin() {
     if draft.design is some(kept) {
-      detail = "There's only one draft, so a copy of this shore would replace “{kept.title()}”."
+      detail =
+        "There's only one draft, so a copy of “{play.shore.name}” would replace “{kept.title()}”."
       question = "Begin another draft?"
       if not await dialog.confirm(
         question,

@@ -90,7 +90,7 @@ pub view Workbench(layout: Layout) {
     is_again = hand.tool == :carry
       and @grip is some(held)
       and (held.place - place).length() < 0.25
-      and hand.chosen.map(piece => layout.base(piece).left) == held.corner
+      and hand.chosen_base?.left == held.corner
     camera = stage.camera_for(event.width, event.height)
     under = piece_under(Pixel { x: event.x, y: event.y }, camera, layout)
     @grip = none
@@ -124,9 +124,7 @@ pub view Workbench(layout: Layout) {
     on.pointermove={follow(event)}
     on.pointerup={let_go(event)}
     on.pointercancel={(@pressing, @is_dragging) = (none, false)}
-    on.pointerleave={
-      if not event.touch { hand.point_at(hand.chosen.map(it => layout.base(it).left)) }
-    }
+    on.pointerleave={if not event.touch { hand.point_at(hand.chosen_base?.left) }}
     on.keydown.enter={if not event.repeat { hand.press() }}
     on.keydown.space.prevent={if not event.repeat { hand.press() }}
   >
