@@ -6,7 +6,7 @@ Walk them all onto their platforms, facing inland, in as few pulls as you can.
 
 There are twelve chosen shores, and 987 more that the page makes up from their numbers. An address
 such as `?shore=77` always leads to the same one. Your best results and your unfinished games are
-kept in your browser.
+kept in your browser. You can also make a shore of your own, and send its link to a friend.
 
 It's written in Stet, whose pages are experimental. It has been tried only in Chromium.
 
@@ -52,6 +52,10 @@ off. Par is the fewest pulls possible, and earns three stars. Hints and undoing 
 ## Making a shore
 
 "Make a shore", in Shores, opens the editor on a copy of the present shore's start.
+
+With Move, drag a statue or platform, or press it and then where its left corner should go. Its button
+picks it up too, even from under a statue. With Rocks, a press adds one or takes one away. On the
+keyboard, the arrows move a cursor and Enter presses there, and the help lists the other keys.
 
 - The ring of rocks stays. Inside it, rocks come and go, and statues come, go, move and turn. There are
   two or three, and each comes and goes with a platform of its width, which faces inland.
@@ -120,6 +124,17 @@ These are proved, for any number of statues and any rocks:
 - A best is only recorded for a game that's won, and is that game's count of pulls. Recording it never
   makes a shore's best worse, or changes another shore's.
 - The list of uncharted wins has just the uncharted shores that have a best, with that best, in order.
+- A layout is accepted just when it has two or three statues, each with a platform of its width, with its
+  rocks inside the ring, nothing on a rock, and no two statues or two platforms sharing a grid point.
+  No change alters the ring. Adding or taking a rock changes that one point, and nothing else moves a rock.
+- However a made shore reaches play, it can be won in its par, and in no fewer pulls. A layout is called
+  already won, or said to have no route of up to 16 pulls, just when that's so.
+- Asking for a par moves only the platforms, to a different placing with exactly that par. It gives up
+  only if there's no such placing.
+- The code that's written for a made shore reads back as exactly that shore, with its name and time of
+  day. Putting the code into the address, and taking it out, is only tested.
+- Opening a made shore again keeps the best that was found for it, and a win never makes that worse.
+  Finding it in storage is only tested.
 
 The proofs say nothing of a call that never ends, or that panics, as one would if a statue were 1,000
 steps from the origin. They take it as given where a base's corners are, and which grid points it
@@ -151,9 +166,20 @@ These are only tested:
 - The field is large enough to read, and the header and controls are clear of it, in forty sizes of
   window from 320 by 256 up. In as many, the result is clear of the statues, their platforms and the
   controls.
+- Adding, removing, moving and turning a piece do just that, which is compared with a plain model. So are
+  the placings that asking again goes through, against trying every one on three shores.
+- A link is refused if it's cut anywhere, or has a character changed or added. That's tried all along
+  one link, whose code is pinned too.
+- Each ring holds just its shores' open ground and inner rocks.
+- Two layouts share a best and a game just when their ground, statues and platforms are the same. That
+  goes by a 128-bit hash of them.
+- The editor: its Undo, its draft, its refusals, that it shows no older layout's par, and working it by
+  mouse, touch and keys. So is the list of made shores, in two tabs, and with storage full and damaged.
+- At 390 by 800, the rings of shores 12 and 77 are whole, and the Child's letters are large enough.
 
-The scenery was checked by eye. The page's speed was checked by hand, and so was a page that Back wakes
-without loading it, which the tests' browser never does. Nobody has listened to the sounds.
+The scenery was checked by eye. The page's speed was checked by hand, the five seconds for a par
+included. So were a browser that won't copy a link, and a page that Back wakes without loading it,
+which the tests' browser never does. Nobody has listened to the sounds.
 
 ## Where the brief was silent
 
@@ -175,11 +201,14 @@ without loading it, which the tests' browser never does. Nobody has listened to 
 - site/src/rules/ has the rules, the search and the shores, and knows nothing of the page. Start with
   statue.stet and board.stet.
   session.stet adds undo and redo to a game, dead_end.stet notices one that's lost, and proofs/ has the
-  lemmas about the search.
+  lemmas about the searches. For made shores, start with layout.stet, and go on to puzzle.stet,
+  placing.stet and link.stet.
 - site/src/scene/ paints a frame on the 2D canvas. picture.stet puts the parts together.
-- site/src/play.stet holds the game in progress, and kept.stet saves it. The other files there are its
-  views and controls.
+- site/src/play.stet holds the game in progress, kept.stet saves it, and library.stet saves the list of
+  made shores. draft.stet holds the shore that's being made, and hand.stet the editor's tool and cursor.
+  The other files there are their views and controls.
 
-Of Stet's own parts, it uses the look, icons, dialog, tooltips, shortcuts and extra/undo. It leaves
-out toasts, since each message is about the position and has to stay until the next pull. It
-leaves out extra/data_table too, since the uncharted wins are a grid of buttons, with no columns.
+Of Stet's own parts, it uses the look, icons, dialog, tooltips, shortcuts, toasts and extra/undo. Only
+"Link copied" is a toast, since the other messages are about the position, and have to stay until it
+changes. It leaves out extra/data_table, since the uncharted wins and the made shores are grids of
+buttons in a fixed order, like the twelve, with no columns to sort or filter.
