@@ -6,7 +6,8 @@ Walk them all onto their platforms, facing inland, in as few pulls as you can.
 
 There are twelve chosen shores, and 987 more that the page makes up from their numbers. An address
 such as `?shore=77` always leads to the same one. Your best results and your unfinished games are
-kept in your browser. You can also make a shore of your own, and send its link to a friend.
+kept in your browser. You can also make a shore of your own, and send a friend its link, or the
+position that you're stuck in.
 
 It's written in Stet, whose pages are experimental. It has been tried only in Chromium.
 
@@ -21,8 +22,9 @@ Pull with the two buttons or the arrow keys, or press one of the marks L and R o
 show where each rope would take each statue, and a cross shows what would stop it. Left and right are
 the statue's own: red is left, and blue is right. Inland is toward you.
 
-Z undoes, Y redoes, S starts over, H gives a hint, V looks from above and M turns the sound on or
-off. Par is the fewest pulls possible, and earns three stars. Hints and undoing cost nothing.
+Z undoes, Y redoes, S starts over, H gives a hint, C copies the position, V looks from above and M
+turns the sound on or off. Par is the fewest pulls possible, and earns three stars. Hints and undoing
+cost nothing.
 
 ## What the page keeps and shows
 
@@ -43,6 +45,8 @@ off. Par is the fewest pulls possible, and earns three stars. Hints and undoing 
   through it with a pale edge.
 - Under the twelve, Shores lists each uncharted shore that you've won, in order of number, with your
   best. Choosing one goes there. They add nothing to the 36 stars, and with none there's no list.
+- On an upright phone, "Sail to an uncharted shore" and "Make a shore" are in sight when Shores opens.
+  They stay at its foot while the twelve scroll.
 - The result comes up under the picture, in the message's place, so it covers no statue or platform. In
   a window less than 1,100 pixels wide, it takes the place of the two ropes' buttons too. A window
   that's too short for both the picture and the controls scrolls to it.
@@ -93,6 +97,23 @@ keyboard, the arrows move a cursor and Enter presses there, and the help lists t
   being played, the page goes on to where an unknown address leads.
 - Tabs on different made shores erase nothing of each other's. If storage is full, the draft, the list and
   the bests last until a reload. Whatever is damaged counts as not there, and spoils nothing else.
+
+## Sending a position
+
+- "Copy position" copies a link, `?p=…`, to the present shore with the pulls that are counted. If the
+  browser won't copy, the link is shown instead. It can't be used at 0 pulls. With more than 200, it says
+  that the game is too long to send, and copies nothing. "Copy link" gives a made shore alone.
+- The link opens that shore with those pulls made, and says that it's a shared position. They count like
+  your own: Undo takes them back one at a time, Start over goes to the shore's start, and they're part
+  of the result and the best.
+- Until you change the game or leave the shore, the address stays the link, so a reload comes back to
+  it. After that, the address is the shore's own.
+- Opening a link never costs you a game. If you have none on that shore, the position is kept as yours.
+  If you have another, the page says so, and yours is only replaced once you pull, undo or start over.
+- A game that's won can be sent too, and opens at its result. Opening a link never records a best, but
+  any win that you come to afterward does.
+- A link that's cut short or can't be read says so, and leads where an unknown address does. So does one
+  with no pulls, more than 200, or one that wouldn't be counted.
 
 ## The rules
 
