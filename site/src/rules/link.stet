@@ -38,7 +38,7 @@ pub proof fn a_link_reads_back(design: Design) {
 
 const checksum_size = 8
 
-fn checksum(body: [u8]) -> Text {
+pub fn checksum(body: [u8]) -> Text {
   claim result.size == checksum_size
 
   codec.hex(fnv.hash_32(body).be_bytes())

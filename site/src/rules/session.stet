@@ -12,8 +12,32 @@ pub fn Session.new(take game: Game) -> Session {
   Session { game, history: History<Game>.new(max_steps: Size.max_items()) }
 }
 
-// Makes some pulls again, so that Undo can take them back one at a time. They come from storage, so
-// if they aren't those of an unfinished game, none is made.
+// Makes some pulls again, so that Undo can take them back one at a time. It's none unless every one
+// of them is counted.
+pub fn Session.replayed(fresh: Game, pulls: [Side]) -> Session? {
+  require fresh.pulls.is_empty()
+  claim if result is some(it) { is_same_puzzle(it.game, fresh) and it.game.pulls == pulls }
+
+  // Any game's pulls bring it back as it stood.
+  claim every left: Game {
+    if is_same_puzzle(left, fresh) and left.pulls == pulls {
+      result is some(it) and identical(it.game, left)
+    }
+  }
+
+  var session = Session(fresh)
+  for at, side in pulls {
+    invariant every left: Game {
+      if is_same_puzzle(left, fresh) and left.pulls == pulls { session.game.pulls == pulls[..at] }
+    }
+
+    session.pull(side)
+  }
+
+  if session.game.pulls == pulls { session } else { none }
+}
+
+// These pulls come from storage, so if they aren't those of an unfinished game, none is made.
 pub fn Session.resumed(fresh: Game, pulls: [Side]) -> Session {
   require fresh.pulls.is_empty()
   claim is_same_puzzle(result.game, fresh)
@@ -28,16 +52,10 @@ pub fn Session.resumed(fresh: Game, pulls: [Side]) -> Session {
     }
   }
 
-  var session = Session(fresh)
-  for at, side in pulls {
-    invariant every left: Game {
-      if is_same_puzzle(left, fresh) and left.pulls == pulls { session.game.pulls == pulls[..at] }
-    }
-
-    session.pull(side)
+  match Session.replayed(fresh, pulls) {
+    some(session) if not session.game.is_won() => session
+    else => Session(fresh)
   }
-
-  if session.game.pulls == pulls and not session.game.is_won() { session } else { Session(fresh) }
 }
 
 pub fn Session.can_undo(self) -> Bool { @history.can_undo() }

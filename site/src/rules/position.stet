@@ -1,0 +1,61 @@
+// Writes a game in progress as the code in a link, and reads one back. People keep their links, so
+// position.tests pins the format.
+//
+// The code has three parts, with dots between them:
+// - "s" and a shore's number, or "m" and the code of a made shore's own link
+// - an L or an R for each pull
+// - a checksum of the text before the second dot
+import ./atlas
+import ./game { Game }
+import ./grid { Side }
+import ./link
+import ./place { Made, Place }
+import ./session { Session }
+
+pub const most_pulls = 200
+
+pub data Position { place: Place, session: Session }
+
+// Returns none if the game has no pulls, or too many.
+pub fn write(place: Place, game: Game) -> Text? {
+  if not 1 <= game.pulls.size <= most_pulls { return none }
+  body = "{write_place(place)}.{write_pulls(game.pulls)}"
+  "{body}.{link.checksum(body)}"
+}
+
+// Returns none if the code is cut short or altered, or isn't that of a game that can be sent.
+pub fn read(code: Str) -> Position? {
+  (body, some(ending)) = code.cut_last('.') else return none
+  if ending != link.checksum(body) { return none }
+  (shore, some(letters)) = body.cut_last('.') else return none
+  pulls = try read_pulls(letters)
+  if not 1 <= pulls.size <= most_pulls { return none }
+  place = try read_place(shore)
+  Position { place, session: try Session.replayed(place.shore().game, pulls) }
+}
+
+fn write_place(place: Place) -> Text {
+  match place {
+    :numbered(number) => "s{number}"
+    :made(made) => "m{link.write(made.design())}"
+  }
+}
+
+fn read_place(text: Str) -> Place? {
+  if text.strip_prefix("m") is some(code) { return :made(try Made.from_link(code)) }
+  :numbered(try atlas.Number.of(try text.strip_prefix("s")?.to_int()))
+}
+
+fn write_pulls(pulls: [Side]) -> Text {
+  var letters = ""
+  for side in pulls {
+    letters.push(if side == :left { 'L' } else { 'R' })
+  }
+
+  letters
+}
+
+fn read_pulls(letters: Str) -> List<Side>? {
+  if not letters.bytes.all(letter => letter is 'L' | 'R') { return none }
+  letters.bytes.map(letter => if letter == 'L' { Side.left } else { Side.right })
+}
