@@ -17,7 +17,7 @@ pub view Deck(on.browse) {
     <RopeButton side={:left}/>
     <p
       role="status"
-      class.is-hint={play.hint is not none or play.is_link_refused}
+      class.is-hint={play.hint is not none or play.is_link_refused or play.is_shared}
       class.sr-only={@has_result}
     >
       {play.message}

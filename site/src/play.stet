@@ -11,6 +11,7 @@ import ./rules/game { Game, are_all_filled, filling }
 import ./rules/grid { Side }
 import ./rules/link
 import ./rules/place { Made, Place }
+import ./rules/position { Position }
 import ./rules/progress { Progress }
 import ./rules/search { Hint }
 import ./rules/session { Session }
@@ -21,9 +22,13 @@ import ./words
 live saved = storage.slot("progress", Progress())
 pub live progress = @saved.value
 
+// The position whose link opened the page, until the player changes the game or leaves the shore.
+var shared: Position? = position.read(router.query("p") else "")
+pub live is_shared = @shared is not none
+
 pub var place: Place = place_in_address() else :numbered(@progress.next_shore())
 pub live shore = @place.shore()
-pub var session = kept_session()
+pub var session = @shared?.session else kept_session()
 pub live game = @session.game
 pub var reel = Reel()
 pub var hint: Hint? = none
@@ -35,7 +40,14 @@ tested claim @game.start == @shore.game.start and @game.platforms == @shore.game
 var stops: Text? = none
 
 // The page was opened by a link that leads nowhere, and the player has done nothing since.
-pub var is_link_refused = router.query("made") is not none and @place is not :made(_)
+pub var is_link_refused = if router.query("p") is not none {
+  not @is_shared
+} else {
+  router.query("made") is not none and @place is not :made(_)
+}
+
+// The player had another game on the shore of the shared position.
+var has_own_game = false
 
 // The last one that was found, which the player may have left since.
 var last_dead_end: DeadEnd? = none
@@ -43,6 +55,7 @@ var last_dead_end: DeadEnd? = none
 live is_wedged = @game.is_wedged() or (@last_dead_end is some(found) and found.traps(@game))
 pub live filled_count = @game.platforms.count(it => filling(it, @game.board.statues) == :filled)
 pub live advised_rope: Side? = if @hint is some(:pull(side, _)) { side } else { none }
+pub live shared_note: Text? = if @is_shared { words.shared(@has_own_game) } else { none }
 pub live message = latest_news() else @shore.advice
 
 fn latest_news() -> Text? {
@@ -50,14 +63,15 @@ fn latest_news() -> Text? {
     return "That link is cut short, damaged, or not a shore that can be played. Here's another shore."
   }
 
-  if @game.is_won() { return "Every statue is home, and facing inland." }
   if @hint is some(hint) { return words.hint(hint) }
-  if @is_wedged {
-    return "Wedged! No pull can mend this, so undo or start over."
-  }
-
-  news = [@stops, words.wrong_way(@game)].filter_map(line => line)
+  news = (news_of_game() + [@shared_note]).filter_map(line => line)
   if news.is_empty() { none } else { news.join(" ") }
+}
+
+fn news_of_game() -> List<Text?> {
+  if @game.is_won() { return ["Every statue is home, and facing inland."] }
+  if @is_wedged { return ["Wedged! No pull can mend this, so undo or start over."] }
+  [@stops, words.wrong_way(@game)]
 }
 
 // The search can take longer than a frame, so it's left to a worker, unless none can be loaded.
@@ -77,13 +91,19 @@ fn clear_news() {
 }
 
 fn place_in_address() -> Place? {
+  if router.query("p") is not none { return @shared?.place }
   if router.query("made") is some(code) { return :made(try Made.from_link(code)) }
   :numbered(try atlas.Number.of(try router.query("shore")?.to_int()))
 }
 
 // The address names the shore from the start, so that it can be reloaded or sent to a friend.
 task name_shore_in_address {
-  restart on @place, draft.is_open
+  restart on @place, @is_shared, draft.is_open
+
+  if @is_shared and position.write(@place, @game) is some(code) {
+    if draft.is_open { router.replace("?p={code}&draft") } else { router.replace("?p={code}") }
+    return
+  }
 
   match (@place, draft.is_open) {
     (:numbered(number), false) => router.replace("?shore={number}")
@@ -98,6 +118,7 @@ fn kept_session() -> Session { Session.resumed(@shore.game, kept.pulls(@place)) 
 pub fn go_to(take destination: Place) {
   @place = destination
   @session = kept_session()
+  @shared = none
   @reel = Reel()
   clear_news()
   list_if_made()
@@ -114,6 +135,13 @@ fn list_if_made() {
 
 task list_first_shore { list_if_made() }
 
+// Only looking at a friend's position mustn't cost the player a game of their own.
+task keep_shared_position {
+  if not @is_shared { return }
+  own = kept_session().game.pulls
+  if own.is_empty() { kept.save(@place, @game) } else { @has_own_game = own != @game.pulls }
+}
+
 // To stay on a shore that's removed would bring its game back at the next pull.
 pub fn remove_made_shore(id: Str) {
   library.remove(id)
@@ -121,15 +149,21 @@ pub fn remove_made_shore(id: Str) {
 }
 
 // The browser's Back can wake a page just as it was left, though its game is over or has moved on.
+// A shared position stays as its link has it, whatever is kept.
 task catch_up_on_return {
+  run while not @is_shared
+
   loop {
     await Window.wait_for(["pageshow"])
     if kept.pulls(@place) != @game.pulls { go_to(@place) }
   }
 }
 
-fn record_if_won() {
+// Any change to the game makes it the player's own, and so is any win that the change leads to.
+fn keep_change() {
   current = @game
+  @shared = none
+  kept.save(@place, current)
   if not current.is_won() { return }
   match @place {
     :numbered(number) => @saved.change(it => it.record_win(number, current))
@@ -141,17 +175,16 @@ pub fn pull(side: Side) {
   if @game.is_won() { return }
   before = @game
   @session.pull(side)
-  if @game.pulls != before.pulls { kept.save(@place, @game) }
+  if @game.pulls != before.pulls { keep_change() }
   clear_news()
   @stops = words.stops(before.board, side)
   show(Motion { board: before.board, side })
-  record_if_won()
 }
 
 pub fn undo() {
   (before, advised) = (@game, @hint)
   if not @session.undo() { return }
-  kept.save(@place, @game)
+  keep_change()
   clear_news()
   if advised is some(:undo(pulls)) and pulls > 1 { @hint = :undo(pulls - 1) }
   show_change_from(before)
@@ -160,14 +193,14 @@ pub fn undo() {
 pub fn redo() {
   before = @game
   if not @session.redo() { return }
-  kept.save(@place, @game)
+  keep_change()
   clear_news()
   show_change_from(before)
 }
 
 pub fn start_over() {
   if not @session.start_over() { return }
-  kept.save(@place, @game)
+  keep_change()
   @reel = Reel()
   clear_news()
 }

@@ -4,6 +4,7 @@ import ./rules/atlas
 import ./rules/design { Design, Name }
 import ./rules/layout { Layout }
 import ./rules/link
+import ./rules/position
 import ./rules/ring { Ring }
 import ./rules/routes
 import ./rules/tour
@@ -19,6 +20,12 @@ pub fn open(address: Str, browser: Str = "tab") -> BrowserTab {
 
 pub fn link_to(layout: Layout, name: Name = "") -> Text {
   "/?made={link.write(Design { name, daylight: :morning, layout })}"
+}
+
+pub fn link_to_position(number: atlas.Number, letters: Str) -> Text {
+  var game = atlas.shore(number).game
+  for side in routes.pulls(letters) { expect game.pull(side) }
+  "/?p={position.write(:numbered(number), game) else panic("that game can't be sent")}"
 }
 
 // Clicks the ropes that some letters stand for, and waits until the statues are still.

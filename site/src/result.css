@@ -10,6 +10,7 @@
 
 h2 { display: flex; align-items: center; gap: 0.5rem; margin: 0; font: 700 1.25rem/1.2 var(--font-heading) }
 p { margin: 0 }
+.shared { color: var(--gold) }
 
 @media (width < 620px) {
   h2 { font-size: 1.1rem }

@@ -61,6 +61,11 @@ pub fn hint(hint: Hint) -> Text {
   }
 }
 
+pub fn shared(has_own_game: Bool) -> Text {
+  warning = if has_own_game { " Playing on replaces your own game on this shore." } else { "" }
+  "This is a shared position.{warning}"
+}
+
 // The picture in words, for someone who can't see it.
 pub fn picture(game: Game) -> Text {
   var lines = game.board.statues.map(statue => {

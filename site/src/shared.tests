@@ -1,0 +1,108 @@
+// Playing from a shared position, which these reach by its link.
+import test_tabs { css, wait }
+import ./player { choose, link_to_position, message, open, picture, pull, score }
+
+with test_tabs
+
+const notice = "This is a shared position."
+const warning = "{notice} Playing on replaces your own game on this shore."
+
+test "a shared position is there after a reload, until it's played on from" {
+  address = link_to_position(1, "LRL")
+  tab = open(address)
+  for _ in 0..2 {
+    expect score(tab) == "3 pulls, par 5 · 0 of 2 home" and message(tab) == notice
+    expect tab.address() == address
+    tab.reload()
+  }
+
+  pull(tab, "R")
+  expect tab.address() == "/?shore=1" and not message(tab).contains(notice)
+  tab.reload()
+  expect score(tab).starts_with("4 pulls,") and not message(tab).contains(notice)
+}
+
+test "a shared position is kept like any game, and starting over goes to the shore's own start" {
+  set_time_limit(120s)
+  start = picture(open("/?shore=12", browser: "other"))
+  tab = open(link_to_position(12, "LRLR"))
+  choose(tab, 3)
+  expect tab.address() == "/?shore=3" and not message(tab).contains(notice)
+  choose(tab, 12)
+  expect score(tab).starts_with("4 pulls,")
+
+  tab.visit(link_to_position(12, "LRLR"))
+  tab.click("Start over")
+  expect picture(tab) == start and score(tab).starts_with("0 pulls,")
+  tab.reload()
+  expect score(tab).starts_with("0 pulls,")
+}
+
+test "a game of the player's own is only replaced once they change the shared one" {
+  set_time_limit(120s)
+  (key, pulls_after) = each(("right", 4), ("z", 2), ("s", 0))
+  (tab, onlooker) = (open("/?shore=4"), open("/?shore=4"))
+  pull(tab, "R")
+  tab.visit(link_to_position(4, "RRR"))
+  wait(1s)
+  expect score(tab).starts_with("3 pulls,") and message(tab) == warning
+  for idle in ["y", "h"] { tab.press(idle) }
+  onlooker.reload()
+  expect score(onlooker).starts_with("1 pull,")
+
+  tab.press(key)
+  onlooker.reload()
+  expect score(onlooker).starts_with("{pulls_after} pulls,") and score(tab) == score(onlooker)
+}
+
+test "a pull that moves nobody leaves a position shared, and the player's own game kept" {
+  set_time_limit(120s)
+  tab = open("/?shore=77")
+  pull(tab, "L")
+  tab.visit(link_to_position(77, "LL"))
+  pull(tab, "L")
+  expect message(tab).ends_with("That pull isn't counted. {warning}")
+  tab.visit("/?shore=77")
+  expect score(tab).starts_with("1 pull,")
+}
+
+test "a won position opens at its result, but a best takes a move of the player's own" {
+  set_time_limit(120s)
+  tab = open(link_to_position(1, "LRLRR"))
+  expect tab.texts(css(".result p")) == ["Home in 5 pulls. It can't be done in fewer.", notice]
+  expect tab.stored(:local, "progress") is none
+  tab.click("Undo")
+  tab.click("Redo")
+  wait(2s)
+  expect tab.texts(css(".result p")) == ["Home in 5 pulls. It can't be done in fewer."]
+  tab.click("Shores")
+  expect tab.texts(css(".tile small"))[0] == "best 5, par 5"
+}
+
+test "a position's link that's cut short or can't be read says so, and leads to a shore not yet won" {
+  set_time_limit(120s)
+  whole = link_to_position(12, "LRLR")
+  tab = open("/")
+  pull(tab, "LRLRR")
+  for address in [whole[..10], whole[..12], "/?p=", "/?p", "/?p=%E7%", "/?shore=5&p=LR"] {
+    tab.visit(address)
+    expect tab.address() == "/?shore=2" and message(tab).starts_with("That link is cut")
+    expect score(tab).starts_with("0 pulls,") and tab.stored(:local, "game/12") is none
+  }
+}
+
+test "a shared position opens while storage is full" {
+  tab = open("/")
+  tab.set_storage_full(true)
+  tab.visit(link_to_position(12, "LRLR"))
+  expect score(tab).starts_with("4 pulls, par 15 ") and message(tab) == notice
+}
+
+test "a shared position is still there after a reload in the editor" {
+  tab = open(link_to_position(12, "LRLR"))
+  tab.click("Shores")
+  tab.click("Make a shore")
+  tab.reload()
+  tab.click("Close editor")
+  expect score(tab).starts_with("4 pulls, par 15 ") and message(tab) == notice
+}
