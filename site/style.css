@@ -109,9 +109,9 @@
 }
 
 .deck .is-hint { color: var(--gold) }
-.tools { grid-area: tools; display: flex; justify-content: center; gap: 0.25rem }
-.tools.has-more { flex-wrap: wrap }
-.tools .more { display: flex; gap: inherit }
+.tools, .tools .more { display: flex; flex-wrap: wrap; justify-content: center }
+.tools { grid-area: tools; gap: 0.25rem }
+.tools .more { gap: inherit }
 .is-advised { outline: 3px solid var(--gold); outline-offset: 2px }
 
 .rope {
@@ -148,6 +148,11 @@ dialog.confirm { overflow-wrap: anywhere }
 
 .stage nav button:hover { background: rgb(20 26 48 / 0.75) }
 .stage nav [aria-pressed="true"] { color: var(--gold) }
+
+/* Between the ropes, the tools would need a second row, which a phone on its side has no room for. */
+@media (width < 820px) {
+  .deck { grid-template-areas: "left message right" "tools tools tools" }
+}
 
 /* The ropes are no use once the game is won, so they give the result the room that it needs. */
 @media (width < 1100px) {

@@ -9,6 +9,7 @@ import ./editor { Editor }
 import ./help { Help }
 import ./keys
 import ./play
+import ./share { UncopiedLink }
 import ./shores { Shores }
 import ./sound
 import ./stage { Stage }
@@ -39,6 +40,7 @@ view Page() {
     }
     if @popup == :shores { <Shores on.close={@popup = none}/> }
     if @popup == :help { <Help on.close={@popup = none}/> }
+    <UncopiedLink/>
     <ConfirmDialog/>
     <ToastList/>
     <Tooltips/>

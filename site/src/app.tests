@@ -128,7 +128,7 @@ test "an arrow that's held down pulls once" {
 test "the help lists the keys, which do nothing until it's closed" {
   tab = open("/")
   tab.click("How to play")
-  expect tab.count(css(".keys dt")) == 8
+  expect tab.count(css(".keys dt")) == 9
   tab.press("left")
   tab.press("escape")
   tab.press("right")

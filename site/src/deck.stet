@@ -5,7 +5,7 @@ import ./play
 import ./result { Result }
 import ./rules/grid { Side }
 import ./rules/place { Made, made_id }
-import ./share { CopyLink }
+import ./share { CopyLink, CopyPosition }
 
 // The rope whose button the pointer is over.
 pub var hovered_rope: Side? = none
@@ -23,7 +23,7 @@ pub view Deck(on.browse) {
       {play.message}
     </p>
     if @has_result { <Result on.browse={on.browse()}/> }
-    <div class="tools" class.has-more={play.place is :made(_)}>
+    <div class="tools">
       <button
         class="ghost"
         class.is-advised={play.hint is some(:undo(_))}
@@ -41,7 +41,10 @@ pub view Deck(on.browse) {
       <button class="ghost" disabled={play.game.is_won()} on.click={play.ask_for_hint()}>
         <Icon name={icons.lightbulb}/>"Hint"
       </button>
-      if play.place is :made(made) { <MadeTools made={made}/> }
+      <div class="more">
+        <CopyPosition class="ghost"/>
+        if play.place is :made(made) { <MadeTools made={made}/> }
+      </div>
     </div>
     <RopeButton side={:right}/>
   </footer>
@@ -50,14 +53,12 @@ pub view Deck(on.browse) {
 view MadeTools(made: Made) {
   live is_the_draft = draft.layout.map(it => made_id(it)) == made_id(made.puzzle.layout)
 
-  <div class="more">
-    <CopyLink class="ghost" made={made}/>
-    if @is_the_draft {
-      <button class="ghost" on.click={draft.open()}>
-        <Icon name={icons.pencil}/>"Back to the draft"
-      </button>
-    }
-  </div>
+  <CopyLink class="ghost" made={made}/>
+  if @is_the_draft {
+    <button class="ghost" on.click={draft.open()}>
+      <Icon name={icons.pencil}/>"Back to the draft"
+    </button>
+  }
 }
 
 view RopeButton(side: Side) {

@@ -1,6 +1,7 @@
 // The keyboard's shortcuts. The help lists them from here too.
 import widgets/shortcuts { Command, Listener }
 import ./play
+import ./share
 import ./sound
 import ./stage
 
@@ -11,6 +12,7 @@ pub type Action =
   | redo
   | start_over
   | hint
+  | copy_position
   | switch_view
   | switch_sound
 
@@ -21,6 +23,7 @@ pub const commands: List<Command<Action>> = [
   Command { id: :redo, label: "Redo", keys: "y" },
   Command { id: :start_over, label: "Start over", keys: "s" },
   Command { id: :hint, label: "Hint", keys: "h" },
+  Command { id: :copy_position, label: "Copy position", keys: "c" },
   Command { id: :switch_view, label: "View from above", keys: "v" },
   Command { id: :switch_sound, label: "Sound on or off", keys: "m" },
 ]
@@ -38,6 +41,7 @@ pub fn press(event: KeyEvent) {
     :redo => play.redo()
     :start_over => play.start_over()
     :hint => play.ask_for_hint()
+    :copy_position => share.copy_position()
     :switch_view => stage.switch_view()
     :switch_sound => sound.switch()
   }
