@@ -4,8 +4,8 @@ header { display: flex; align-items: center; gap: 1rem }
 header h2 { margin: 0 auto 0 0; font: 700 1.5rem var(--font-heading) }
 header p { margin: 0; color: var(--gold) }
 
-footer { display: flex; flex-wrap: wrap; justify-content: space-between; align-items: center; gap: 0.5rem }
-footer p { margin: 0 }
+footer { display: flex; flex-wrap: wrap; align-items: center; gap: 0.5rem }
+footer p { flex: 1 1 8rem; margin: 0 }
 
 ol {
   display: grid;
@@ -39,8 +39,6 @@ li [aria-current] { box-shadow: 0 0 0 3px var(--gold) }
 .tile small { display: flex; flex-wrap: wrap; align-items: center; gap: 0 0.4rem; color: inherit }
 
 .made { outline: none }
-.made header { flex-wrap: wrap; gap: 0.5rem; margin-bottom: 0.6rem }
-.made h3 { margin: 0 auto 0 0 }
 .made p, .made ol { margin: 0 }
 .made li { position: relative }
 .made .tile { padding-top: 2.9rem }
@@ -54,4 +52,15 @@ h3 { margin: 0 0 0.6rem; font: 700 1.15rem var(--font-heading) }
 
 @media (width < 760px) {
   ol { grid-template-columns: repeat(2, minmax(0, 1fr)) }
+}
+
+/* In two columns the twelve fill a phone, so they scroll between Close and what lies beyond them.
+   The dialog's own padding is 1.5rem. */
+@media (width < 760px) and (height >= 480px) {
+  .shores { scroll-padding-block: 4.5rem 10rem }
+  header, footer { position: sticky; z-index: 1; margin-inline: -1.5rem; background: inherit }
+  header { top: -1.5rem; margin-block: -0.5rem 0.5rem; padding: 0.5rem 1.5rem }
+  footer { bottom: -1.5rem; padding: 0.6rem 1.5rem 0.9rem; border-top: 1px solid rgb(255 255 255 / 0.15) }
+  footer p { flex-basis: 100% }
+  footer button { flex: 1 1 auto; padding-inline: 0.4rem }
 }

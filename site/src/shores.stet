@@ -41,8 +41,9 @@ pub view Shores(on.close) {
       <button on.click={choose(:numbered(tour.count + 1 + Random.below(atlas.count - tour.count)))}>
         <Icon name={icons.sailboat}/>"Sail to an uncharted shore"
       </button>
+      <DraftButtons on.make={open_editor()}/>
     </footer>
-    <MadeShores on.choose={choose(:made(value))} on.make={open_editor()}/>
+    <MadeShores on.choose={choose(:made(value))}/>
     <UnchartedWins on.choose={choose(:numbered(value))}/>
   </Dialog>
 }
@@ -66,7 +67,7 @@ view Tile(number: tour.Number, on.choose) {
   </button>
 }
 
-view MadeShores(on.choose: Made, on.make) {
+view MadeShores(on.choose: Made) {
   var entries = library.entries()
   live other_tabs = storage.watch(made_prefix, on.outside_change: @entries = library.entries())
   live present = play.place.id()
@@ -94,7 +95,7 @@ view MadeShores(on.choose: Made, on.make) {
   }
 
   <section class="made" tabindex="-1">
-    <header><h3>"Made shores"</h3><DraftButtons on.make={on.make()}/></header>
+    <h3>"Made shores"</h3>
     if @entries.is_empty() {
       <p class="muted">
         "Those that you make and play, or open by a friend's link, are listed here."

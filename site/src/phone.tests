@@ -1,0 +1,120 @@
+// Sending a position and opening Shores at 390 by 800, by touch alone.
+import test_tabs { BrowserTab, css, open_blank_tab, role, wait }
+import ./maker { Maker }
+import ./player { field_of, link_to, message, picture, score }
+import ./rules/routes
+import ./rules/samples { cove }
+import ./scene/camera { Camera }
+
+with test_tabs
+
+fn open_phone(address: Str, browser: Str = "tab", has_touch: Bool = true) -> BrowserTab {
+  tab = open_blank_tab(browser: browser)
+  if has_touch { tab.add_touch_screen() }
+  tab.resize(390, 800)
+  tab.set_frame_rate(4)
+  tab.visit(address)
+  tab
+}
+
+fn tap_ropes(tab: BrowserTab, letters: Str) {
+  for side in routes.pulls(letters) { tab.tap("Pull {side.name}") }
+  wait(500ms * letters.size + 1s)
+}
+
+// Both the shores that these play have shore 1's ring.
+fn expect_nothing_is_cut_off(tab: BrowserTab) {
+  boxes = tab.bounding_boxes(css(".stage button, .deck button"))
+  for i, box in boxes {
+    expect not boxes[..i].any(other => other.overlaps(box))
+    expect box.x >= 0.0 and box.x + box.width <= 390.0
+    expect box.y >= 0.0 and box.y + box.height <= 800.0
+  }
+
+  (field, canvas) = (field_of(1), tab.bounding_box(css("canvas")))
+  camera = Camera.fitting(field.bounds, canvas.width, canvas.height, 0.0)
+  for rock in field.edge_rocks {
+    for corner in rock.solid.faces.flat_map(face => face.corners) {
+      pixel = camera.project(corner)
+      expect 0.0 < pixel.x < 390.0 and 94.0 < pixel.y < canvas.height
+    }
+  }
+}
+
+// Opens the link that a button copies on another phone, which has nothing saved.
+fn send(tab: BrowserTab, button: Str, browser: Str) -> BrowserTab {
+  expect_nothing_is_cut_off(tab)
+  tab.tap(button)
+  (_, some(query)) = (tab.copied() else "").cut('?') else panic("no link was copied")
+  friend = open_phone("/?{query}", browser: browser)
+  wait(1s)
+  expect_nothing_is_cut_off(friend)
+  friend
+}
+
+test "a position on a numbered shore is sent and won" {
+  set_time_limit(120s)
+  tab = open_phone("/?shore=1")
+  tap_ropes(tab, "LRL")
+  friend = send(tab, "Copy position", "friend")
+  expect picture(friend) == picture(tab) and message(friend) == "This is a shared position."
+  friend.tap("Hint")
+  expect message(friend) == "Pull right. You can finish in 2 pulls."
+  tap_ropes(friend, "RR")
+  expect_nothing_is_cut_off(friend)
+  friend.tap("Shores")
+  expect friend.texts(css(".tile small"))[0] == "best 5, par 5"
+}
+
+test "a shore is made, and a position on it is sent" {
+  set_time_limit(120s)
+  tab = open_phone("/?shore=1")
+  maker = Maker { tab, number: 1 }
+  for button in ["Shores", "Make a shore", "Rocks"] { tab.tap(button) }
+  rock = maker.pixel(2, 12)
+  tab.finger_down(css("canvas"), rock.x, rock.y)
+  tab.finger_up()
+  expect maker.par() == "Par 7"
+  tab.type("Name", "Cove")
+  tab.tap("Play")
+  tap_ropes(tab, "LLRR")
+
+  friend = send(tab, "Copy position", "friend")
+  expect score(friend).starts_with("4 pulls, par 7 ") and message(friend).starts_with("Wedged!")
+  third = send(friend, "Copy link", "third")
+  expect third.texts(css("h1")) == ["Cove"] and score(third).starts_with("0 pulls, par 7 ")
+}
+
+// Bests make the tiles taller, a draft adds a button, and a made shore lengthens the list.
+test "Shores opens with the ways to other shores in sight, and the present one's tile too" {
+  set_time_limit(120s)
+  is_veteran = each(false, true)
+  tab = open_phone(if is_veteran { link_to(cove()) } else { "/" }, has_touch: each(false, true))
+  if is_veteran {
+    bests = List.filled_by(12, i => "[{i + 1},100]").join(",")
+    tab.store(:local, "progress", "\{\"fewest_pulls\":[{bests}]}")
+    for button in ["Shores", "Make a shore"] { tab.click(button) }
+  }
+
+  for number in [1, 9, 12] {
+    tab.visit("/?shore={number}")
+    tab.click("Shores")
+    wait(500ms)
+    frame = tab.bounding_box(role(:dialog))
+    expect frame.y >= 0.0 and frame.y + frame.height <= 800.0
+    targets: List<Text> = [
+      css(".shores header"),
+      css("ol [aria-current]"),
+      "Sail to an uncharted shore",
+      "Make a shore",
+    ]
+
+    // They're one below another, inside the dialog.
+    var top = frame.y
+    for target in targets {
+      box = tab.bounding_box(target)
+      expect top <= box.y and box.y + box.height <= frame.y + frame.height
+      top = box.y + box.height
+    }
+  }
+}
