@@ -70,7 +70,10 @@ fn latest_news() -> Text? {
 
 fn news_of_game() -> List<Text?> {
   if @game.is_won() { return ["Every statue is home, and facing inland."] }
-  if @is_wedged { return ["Wedged! No pull can mend this, so undo or start over."] }
+  if @is_wedged {
+    return ["Wedged! No pull can mend this, so undo or start over."]
+  }
+
   [@stops, words.wrong_way(@game)]
 }
 

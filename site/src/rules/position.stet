@@ -6,7 +6,7 @@
 // - an L or an R for each pull
 // - a checksum of the text before the second dot
 import ./atlas
-import ./game { Game }
+import ./game { Game, is_same_puzzle }
 import ./grid { Side }
 import ./link
 import ./place { Made, Place }
@@ -18,6 +18,8 @@ pub data Position { place: Place, session: Session }
 
 // Returns none if the game has no pulls, or too many.
 pub fn write(place: Place, game: Game) -> Text? {
+  claim (result is none) == (game.pulls.is_empty() or game.pulls.size > 200)
+
   if not 1 <= game.pulls.size <= most_pulls { return none }
   body = "{write_place(place)}.{write_pulls(game.pulls)}"
   "{body}.{link.checksum(body)}"
@@ -25,6 +27,12 @@ pub fn write(place: Place, game: Game) -> Text? {
 
 // Returns none if the code is cut short or altered, or isn't that of a game that can be sent.
 pub fn read(code: Str) -> Position? {
+  // However a link was made, it can only bring a game that was played from its shore's own start.
+  claim if result is some(it) {
+    is_same_puzzle(it.session.game, it.place.shore().game)
+      and 1 <= it.session.game.pulls.size <= 200
+  }
+
   (body, some(ending)) = code.cut_last('.') else return none
   if ending != link.checksum(body) { return none }
   (shore, some(letters)) = body.cut_last('.') else return none
@@ -32,6 +40,24 @@ pub fn read(code: Str) -> Position? {
   if not 1 <= pulls.size <= most_pulls { return none }
   place = try read_place(shore)
   Position { place, session: try Session.replayed(place.shore().game, pulls) }
+}
+
+// A shared position is exactly the one that was copied: the same shore, statues and pulls.
+pub proof fn a_position_reads_back(place: Place, game: Game) {
+  require is_same_puzzle(game, place.shore().game)
+  claim if write(place, game) returns some(code) and read(code) returns opened {
+    opened is some(it) and it.place == place and identical(it.session.game, game)
+  }
+
+  a_place_reads_back(place)
+}
+
+proof fn a_place_reads_back(place: Place) {
+  claim if write_place(place) returns text and read_place(text) returns opened {
+    identical(opened, some(place))
+  }
+
+  if place is :made(made) { link.a_link_reads_back(made.design()) }
 }
 
 fn write_place(place: Place) -> Text {
@@ -47,6 +73,8 @@ fn read_place(text: Str) -> Place? {
 }
 
 fn write_pulls(pulls: [Side]) -> Text {
+  claim result.bytes == pulls.map(side => if side == :left { u8('L') } else { u8('R') })
+
   var letters = ""
   for side in pulls {
     letters.push(if side == :left { 'L' } else { 'R' })
