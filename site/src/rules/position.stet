@@ -19,6 +19,7 @@ pub data Position { place: Place, session: Session }
 // Returns none if the game has no pulls, or too many.
 pub fn write(place: Place, game: Game) -> Text? {
   claim (result is none) == (game.pulls.is_empty() or game.pulls.size > 200)
+  claim if result is some(code) { ends_after_second_dot(code) }
 
   if not 1 <= game.pulls.size <= most_pulls { return none }
   body = "{write_place(place)}.{write_pulls(game.pulls)}"
@@ -31,6 +32,10 @@ pub fn read(code: Str) -> Position? {
   claim if result is some(it) {
     is_same_puzzle(it.session.game, it.place.shore().game)
       and 1 <= it.session.game.pulls.size <= 200
+  }
+
+  claim if result is not none {
+    code.size > 9 and code[code.size - 9] == '.' and code.bytes[..code.size - 9].has('.')
   }
 
   (body, some(ending)) = code.cut_last('.') else return none
@@ -52,6 +57,15 @@ pub proof fn a_position_reads_back(place: Place, game: Game) {
   a_place_reads_back(place)
 }
 
+// Nor does a link that's cut short ever open some other position, even by a checksum's bad luck.
+pub proof fn a_cut_link_is_refused(place: Place, game: Game, cut: Str) {
+  claim if write(place, game) returns some(code)
+      and code.starts_with(cut)
+      and cut.size < code.size {
+    if read(cut) returns opened { opened is none }
+  }
+}
+
 proof fn a_place_reads_back(place: Place) {
   claim if write_place(place) returns text and read_place(text) returns opened {
     identical(opened, some(place))
@@ -60,7 +74,18 @@ proof fn a_place_reads_back(place: Place) {
   if place is :made(made) { link.a_link_reads_back(made.design()) }
 }
 
+// There are just two dots, and the checksum's eight digits follow the second.
+spec fn ends_after_second_dot(code: Str) -> Bool {
+  every j in 0..code.size {
+    every i in 0..j {
+      if code[i] == '.' and code[j] == '.' { j == code.size - 9 }
+    }
+  }
+}
+
 fn write_place(place: Place) -> Text {
+  claim not result.has('.')
+
   match place {
     :numbered(number) => "s{number}"
     :made(made) => "m{link.write(made.design())}"
