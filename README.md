@@ -46,7 +46,7 @@ cost nothing.
 - Under the twelve, Shores lists each uncharted shore that you've won, in order of number, with your
   best. Choosing one goes there. They add nothing to the 36 stars, and with none there's no list.
 - On an upright phone, "Sail to an uncharted shore" and "Make a shore" are in sight when Shores opens.
-  They stay at its foot while the twelve scroll.
+  They stay at its foot, and Close at its head, while the twelve scroll.
 - The result comes up under the picture, in the message's place, so it covers no statue or platform. In
   a window less than 1,100 pixels wide, it takes the place of the two ropes' buttons too. A window
   that's too short for both the picture and the controls scrolls to it.
@@ -108,10 +108,10 @@ keyboard, the arrows move a cursor and Enter presses there, and the help lists t
   of the result and the best.
 - Until you change the game or leave the shore, the address stays the link, so a reload comes back to
   it. After that, the address is the shore's own.
-- Opening a link never costs you a game. If you have none on that shore, the position is kept as yours.
+- Opening it never costs you a game. If you have none on that shore, the position is kept as yours.
   If you have another, the page says so, and yours is only replaced once you pull, undo or start over.
-- A game that's won can be sent too, and opens at its result. Opening a link never records a best, but
-  any win that you come to afterward does.
+- A game that's won can be sent too, and opens at its result. Opening it never records a best, but
+  any win that you come to afterward does, even by Undo and Redo.
 - A link that's cut short or can't be read says so, and leads where an unknown address does. So does one
   with no pulls, more than 200, or one that wouldn't be counted.
 
@@ -156,6 +156,10 @@ These are proved, for any number of statues and any rocks:
   day. Putting the code into the address, and taking it out, is only tested.
 - Opening a made shore again keeps the best that was found for it, and a win never makes that worse.
   Finding it in storage is only tested.
+- A position's code is written just when the game has 1 to 200 pulls. It reads back as exactly that shore,
+  with the same statues and pulls, and is refused if it's cut short anywhere. Any code that's accepted
+  gives a game of 1 to 200 pulls from its shore's own start. Putting the code into the address, and taking
+  it out, is only tested.
 
 The proofs say nothing of a call that never ends, or that panics, as one would if a statue were 1,000
 steps from the origin. They take it as given where a base's corners are, and which grid points it
@@ -191,12 +195,17 @@ These are only tested:
   the placings that asking again goes through, against trying every one on three shores.
 - A link is refused if it's cut anywhere, or has a character changed or added. That's tried all along
   one link, whose code is pinned too.
+- A position's link is refused if a character is changed, added or left out. That's tried all along two
+  links, whose codes are pinned too.
+- Copying a position by mouse, touch and keys, and playing on from it in another browser. So is that
+  opening one replaces no game and records no best, and that Undo takes back each of its pulls.
 - Each ring holds just its shores' open ground and inner rocks.
 - Two layouts share a best and a game just when their ground, statues and platforms are the same. That
   goes by a 128-bit hash of them.
 - The editor: its Undo, its draft, its refusals, that it shows no older layout's par, and working it by
   mouse, touch and keys. So is the list of made shores, in two tabs, and with storage full and damaged.
-- At 390 by 800, the rings of shores 12 and 77 are whole, and the Child's letters are large enough.
+- At 390 by 800, the rings of shores 12 and 77 are whole, and the Child's letters are large enough. No
+  control is cut off while a position is sent, and Shores opens with its buttons in sight.
 
 The scenery was checked by eye. The page's speed was checked by hand, the five seconds for a par
 included. So were a browser that won't copy a link, and a page that Back wakes without loading it,
@@ -223,13 +232,13 @@ which the tests' browser never does. Nobody has listened to the sounds.
   statue.stet and board.stet.
   session.stet adds undo and redo to a game, dead_end.stet notices one that's lost, and proofs/ has the
   lemmas about the searches. For made shores, start with layout.stet, and go on to puzzle.stet,
-  placing.stet and link.stet.
+  placing.stet and link.stet. position.stet has the link to a position.
 - site/src/scene/ paints a frame on the 2D canvas. picture.stet puts the parts together.
 - site/src/play.stet holds the game in progress, kept.stet saves it, and library.stet saves the list of
   made shores. draft.stet holds the shore that's being made, and hand.stet the editor's tool and cursor.
   The other files there are their views and controls.
 
 Of Stet's own parts, it uses the look, icons, dialog, tooltips, shortcuts, toasts and extra/undo. Only
-"Link copied" is a toast, since the other messages are about the position, and have to stay until it
-changes. It leaves out extra/data_table, since the uncharted wins and the made shores are grids of
-buttons in a fixed order, like the twelve, with no columns to sort or filter.
+the answers to copying a link are toasts, since the other messages are about the position, and have to
+stay until it changes. It leaves out extra/data_table, since the uncharted wins and the made shores are
+grids of buttons in a fixed order, like the twelve, with no columns to sort or filter.
