@@ -117,7 +117,9 @@ keyboard, the arrows move a cursor and Enter presses there, and the help lists t
 
 ## The rules
 
-These are proved, for any number of statues and any rocks:
+These are proved, for any number of statues and any rocks.
+
+Pulling:
 
 - A pull leaves every statue's pivot corner on exactly the same grid point. A statue that moves turns
   a sixth of a circle toward the rope.
@@ -128,53 +130,72 @@ These are proved, for any number of statues and any rocks:
 - No statue ever stands on a rock, or shares a grid point with another.
 - A platform is filled just when a statue of its width stands in its place and faces inland. A game is
   won just when all of its platforms are filled.
+
+Games and bests:
+
 - A pull is counted just when it moves a statue in a game that isn't yet won.
-- A game's board is always its start with its counted pulls played, and no pull changes that start or
-  the platforms. Starting over goes back to it, with a count of none.
-- A game that comes back is its shore's start with just the kept pulls played, and isn't won, or else
-  it's the start itself. Given its pulls, any unfinished game comes back as it stood.
-- A game is never found to be wedged while any route, however long, could still win it. It's always
-  found wedged if it isn't won and neither rope moves a statue, or if it's hopeless and its
-  positions are within the search's limit. Each of those positions is then hopeless on that shore too.
-- The search finds a winning route whenever there's one within its limit, and no route is shorter.
-- Each of the 987 uncharted shores can be won in par, and in no fewer pulls.
-- A hint names a rope just when the game can still be won in par, or within six more pulls. That rope
-  begins a shortest route, and the hint's number is that route's length. Otherwise the hint gives the
-  fewest pulls to take back for par to be possible again. So following the hints wins, as long as
-  the shore's par is right and each Undo takes back one pull.
-- A best is only recorded for a game that's won, and is that game's count of pulls. Recording it never
-  makes a shore's best worse, or changes another shore's.
+- The statues always stand where the counted pulls take them from the start. No pull changes that start
+  or the platforms. Starting over goes back to it, at 0 pulls.
+- Given the pulls that were kept, an unfinished game comes back as it stood. If they aren't those of an
+  unfinished game, the shore opens at its start.
+- A best is only recorded for a game that's won, and is that game's count of pulls. No win makes a best
+  worse, and a win on a numbered shore changes no other's. That made shores keep theirs apart is only
+  tested.
+- Opening a made shore again doesn't lose its best.
 - The list of uncharted wins has just the uncharted shores that have a best, with that best, in order.
-- A layout is accepted just when it has two or three statues, each with a platform of its width, with its
-  rocks inside the ring, nothing on a rock, and no two statues or two platforms sharing a grid point.
-  No change alters the ring. Adding or taking a rock changes that one point, and nothing else moves a rock.
-- However a made shore reaches play, it can be won in its par, and in no fewer pulls. A layout is called
-  already won, or said to have no route of up to 16 pulls, just when that's so.
+
+Par, hints and "Wedged!":
+
+- Every uncharted shore and every made shore can be won in its par, and in no fewer pulls. The pars of
+  the twelve chosen shores are only tested.
+- A hint names a rope just when the game can still be won in par, or within six more pulls. That rope
+  begins a shortest way home, and the hint gives its length.
+- Any other hint gives the fewest pulls to take back for par to be possible again. So following the
+  hints wins. Both rely on the par being right, and on each Undo taking back one pull, which is only
+  tested.
+- A game is never called wedged while it could still be won, in however many pulls. That a dead end on
+  one shore isn't reported on another is only tested.
+- A game that can't be won is always called wedged if neither rope moves a statue, or if the positions
+  that it can reach are within a limit. That the limit is 2,000 is only tested.
+
+Making a shore:
+
+- A layout is allowed just when it has two or three statues, each with a platform of its width, and
+  its rocks are inside the ring, nothing is on a rock, and no two statues or two platforms share a grid
+  point. No change leads to any other layout. That the editor refuses no good change is only tested.
+- No change alters the ring. Adding or taking a rock changes that one point, and nothing else moves a rock.
+- A layout is called already won, or said to have no route of up to 16 pulls, just when that's so.
 - Asking for a par moves only the platforms, to a different placing with exactly that par. It gives up
   only if there's no such placing.
-- The code that's written for a made shore reads back as exactly that shore, with its name and time of
-  day. Putting the code into the address, and taking it out, is only tested.
-- Opening a made shore again keeps the best that was found for it, and a win never makes that worse.
-  Finding it in storage is only tested.
-- A position's code is written just when the game has 1 to 200 pulls. It reads back as exactly that shore,
-  with the same statues and pulls, and is refused if it's cut short anywhere. Any code that's accepted
-  gives a game of 1 to 200 pulls from its shore's own start. Putting the code into the address, and taking
-  it out, is only tested.
 
-The proofs say nothing of a call that never ends, or that panics, as one would if a statue were 1,000
-steps from the origin. They take it as given where a base's corners are, and which grid points it
-covers and swings over. They also stop short of the page: what it draws and says, how many stars it
-gives, and which rope, shore and par it passes to a rule.
+Links:
+
+- A made shore's link gives exactly that shore, with its name and time of day.
+- A position has a link just when it has 1 to 200 pulls. The link gives exactly that shore, with the same
+  statues and pulls, and is refused if what follows `?p=` is cut short anywhere.
+- Even a position's link that's written by hand can only give a game of 1 to 200 pulls, played from its
+  shore's own start.
+
+The proofs stop short of the page. So none of these is proved:
+
+- Saving a game, a best or a draft, and finding it again. That includes the warning before a shared
+  position replaces your own game.
+- Putting a link into the address or the clipboard, and taking it out.
+- What the page draws and says, how many stars it gives, and which rope, shore and par it passes to a rule.
+
+Nor do they rule out a search that never ends, or a crash, as there would be if a statue were 1,000 steps
+out to sea. And they take it as given where a base's corners are, and which grid points it covers and
+swings over.
 
 These are only tested:
 
-- Those corners and grid points are the ones of a real triangle as it turns, and two swings share a
+- A base's corners and grid points are those of a real triangle as it turns, and two swings share a
   point just when their true arcs touch.
 - A number always leads to the same shore. The rocks, statues, platforms, names and pars of all 999
   are pinned by fingerprints, and six of the shores are opened on the page too. Making them all also
   shows that the search for each comes to an end.
-- The pars of the twelve chosen shores. Each is checked by the proved search, by trying every sequence
-  of pulls, and by a winning route that came from a separate program.
+- The pars of the twelve chosen shores. Each is checked by a search that's proved to find a shortest
+  route, by trying every sequence of pulls, and by a winning route that came from a separate program.
 - Undo takes back one pull at a time, however many there have been, and neither it nor Redo brings in
   another shore's game. They're compared with a plain model, on drawn steps.
 - The page: its counts, messages, stars, lists, keys and saving, and that a best goes to the shore
@@ -193,8 +214,8 @@ These are only tested:
   controls.
 - Adding, removing, moving and turning a piece do just that, which is compared with a plain model. So are
   the placings that asking again goes through, against trying every one on three shores.
-- A link is refused if it's cut anywhere, or has a character changed or added. That's tried all along
-  one link, whose code is pinned too.
+- A made shore's link is refused if it's cut anywhere, or has a character changed or added. That's tried
+  all along one link, whose code is pinned too.
 - A position's link is refused if a character is changed, added or left out. That's tried all along two
   links, whose codes are pinned too.
 - Copying a position by mouse, touch and keys, and playing on from it in another browser. So is that
