@@ -46,3 +46,68 @@ README.md allows each of these, but a player could be hurt.
   That records best 5, with no pull of your own, and a numbered shore's best can't be removed.
 - **A lost game may not say "Wedged!".** `?p=mDAADBABdVkIBAQMCAABoZEg1T2pt97ca327c.RRR.6874d85a` can't be
   won, but has 2,182 positions, which is over the limit. A hint does say to undo.
+
+## 2027-01-09, a second look, at c01bcfb
+
+The built site was driven in headless Chromium again, where the first review hadn't looked. The code
+hasn't changed since then, so that review's bug is still open.
+
+- Small screens with touch emulated, and a restart of the browser's graphics process. Each showed a bug.
+- Back to a page after a draft and a best were saved elsewhere, and two editors on one draft. Nothing
+  was lost.
+- Double clicks and double taps on Play, Next shore, Try for par, Make a shore and Remove. Keys with
+  Ctrl, Alt or Shift, in the name and in the list of pars, and after the focused button is disabled. A
+  drag that ends outside the picture.
+- Names typed through an input method, or with a NUL, a byte order mark or half a surrogate pair.
+  Eighteen odd addresses. Nothing panicked.
+- On a par-16 shore, 60 quick changes, 20 quick requests for a par, and a change during a request. The
+  longest wait was 2.6 s. With the worker's script missing, the searches still answer.
+- A kept game of 5,000 pulls reloads within a second, and Shores opens in 0.1 s with 120 made shores.
+
+No real phone and no other browser was tried.
+
+### Bugs
+
+**1. Once the browser resets its graphics, the shore isn't drawn again, and the picture smears.**
+
+1. Start Chromium with its canvas on the GPU. Headless, that took `--enable-gpu --use-angle=swiftshader
+   --ignore-gpu-blocklist --enable-unsafe-swiftshader --enable-gpu-rasterization`.
+2. Open `?shore=1` at 1280 by 800.
+3. Send the DevTools command `Browser.crashGpuProcess`. It stands in for a driver's reset, or a phone
+   that takes back a hidden tab's graphics memory. The browser restores the canvas by itself.
+4. Pull LR.
+
+The right answer is the usual picture, since the canvas works again and the page goes on painting it.
+
+The grass, the grid and the whole ring of rocks were gone, and still were 20 s later. The lower part of
+the picture was black, and kept every earlier frame's marks and ropes, so the Watcher had two blue R
+marks. At 390 by 800 with a pixel ratio of 2, what was left was also drawn at half size, in the top left
+corner. No game is lost, and "View from above" brings the picture back, but nothing tells a player so.
+
+**2. On a narrow touch screen, the header's buttons lie on the field, and hide a statue.**
+
+1. Emulate a phone with touch, at 320 by 480, and open `?shore=77`.
+2. Choose "View from above", and pull LLRRLLRRRR, which is on a best route.
+
+The right answer is a field with nothing over it, as the same window has with a mouse. README.md says
+that "the header and controls are clear of it, in forty sizes of window from 320 by 256 up", and this
+size is one of the forty.
+
+The four buttons were on a third row of the header, from 101 to 145 pixels down, over the field's first
+rows. They covered nearly all of the Watcher, and the cross on the rock that stops it. A tap there, at
+(130, 125), opened "How to play". At 320 by 568 they were over the field on all seven shores that were
+tried from above, and over the ring's top rocks in the usual view. At 360 by 560 they were over it on
+shores 10 and 77, whose pars have two digits, but not on 1, 3, 7 or 8. At 375 wide they stay on the
+second row.
+
+### For the owner to decide
+
+- **Choosing a shore in an older tab doesn't fetch its newer game.** Open shore 12 in two tabs, and pull
+  LRLRLRL in the second. In the first, choose shore 12 in Shores: it has 0 pulls, and one pull replaces
+  the seven. README.md says that the last change is kept, but also that the other tab "finds it when it
+  next opens that shore".
+- **A stalled download leaves the editor with no par.** If the worker's script neither arrives nor
+  fails, the editor still says "Finding the par…" after 20 s, so the shore can't be played or shared. LRL
+  on shore 8 then gets no "Wedged!" in 6 s. README.md promises five seconds and one.
+- **A paste into a full name cuts off the old text, and not the new.** With a name of 30 characters,
+  paste "Big " at its start. Its last four characters go, and Ctrl+Z doesn't bring them back.
