@@ -106,3 +106,40 @@ test "a shared position is still there after a reload in the editor" {
   tab.click("Close editor")
   expect score(tab).starts_with("4 pulls, par 15 ") and message(tab) == notice
 }
+
+test "going Back to a shared position warns of the game that's been played since" {
+  set_time_limit(120s)
+  tab = open("/?p=s4.RRR.30f78626")
+  expect message(tab) == notice
+  tab.visit("/?shore=4")
+  pull(tab, "RRRRRRR")
+  tab.back()
+  expect score(tab).starts_with("3 pulls,") and message(tab) == warning
+  tab.visit("/?shore=4")
+  expect score(tab).starts_with("10 pulls,")
+}
+
+test "the warning comes and goes with the game that another tab keeps" {
+  set_time_limit(120s)
+  (first, second) = (open("/?p=s4.RRR.30f78626"), open("/?shore=4"))
+  pull(second, "RRRRRRR")
+  expect score(first).starts_with("3 pulls,") and message(first) == warning
+  second.click("Start over")
+  expect score(first).starts_with("3 pulls,") and message(first) == notice
+  expect first.stored(:local, "game/4") is none
+}
+
+test "a hint leaves the warning in sight" {
+  set_time_limit(120s)
+  tab = open("/?shore=4")
+  pull(tab, "RRRRRRRRRR")
+  tab.visit("/?p=s4.RR.02a85150")
+  tab.click("Hint")
+  expect message(tab) == "Pull right. You can finish in 5 pulls. {warning}"
+  for width in [1280, 390] {
+    tab.resize(width, 800)
+    (words, tools) = (tab.bounding_box(css(".deck [role=status]")), tab.bounding_box(css(".tools")))
+    expect words.y + words.height <= tools.y and tools.y + tools.height <= 800.0
+    expect not tab.overflows_horizontally(css("html, .deck [role=status]"))
+  }
+}
