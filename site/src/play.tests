@@ -2,7 +2,8 @@
 import json
 import random
 import test_tabs { BrowserTab, css, wait }
-import ./player { message, open, picture, score }
+import ./player { link_to_position, message, open, picture, score }
+import ./rules/routes
 import ./rules/session { Model, Step }
 import ./rules/tour
 
@@ -12,6 +13,7 @@ with test_tabs
 data Mirror {
   tab: BrowserTab,
   model: Model,
+  is_shared: Bool = false,
   bests: Map<Int, Int> = Map(),
   games: Map<Int, List<Side>> = Map(),
 }
@@ -34,17 +36,22 @@ fn Mirror.step(edit self, step: Step) {
   @tab.press(key_for(step))
   before = @model.pulls
   @model.step(step)
-  is_won = @model.game().is_won()
   if @model.pulls != before {
-    @games[@model.number] = if is_won { [] } else { @model.pulls }
-  }
-
-  if is_won {
-    pulls = @model.pulls.size
-    @bests[@model.number] = min(pulls, @bests.get(@model.number) else pulls)
+    @is_shared = false
+    @keep_game()
+    if @model.game().is_won() {
+      pulls = @model.pulls.size
+      @bests[@model.number] = min(pulls, @bests.get(@model.number) else pulls)
+    }
   }
 
   @compare()
+}
+
+fn Mirror.kept_pulls(self) -> List<Side> { @games.get(@model.number) else [] }
+
+fn Mirror.keep_game(edit self) {
+  @games[@model.number] = if @model.game().is_won() { [] } else { @model.pulls }
 }
 
 // L and R are the ropes, and Z, Y and S are the keys for undo, redo and starting over.
@@ -91,13 +98,20 @@ fn Mirror.visit(edit self, next: tour.Number) {
   @arrive_at(next)
 }
 
+fn Mirror.open_position(edit self, next: tour.Number, letters: Str) {
+  @tab.visit(link_to_position(next, letters))
+  (@model, @is_shared) = (Model.after(next, routes.pulls(letters)), true)
+  if @kept_pulls().is_empty() { @keep_game() }
+  @compare()
+}
+
 fn Mirror.reload(edit self) {
   @tab.reload()
   @arrive_at(@model.number)
 }
 
 fn Mirror.arrive_at(edit self, next: tour.Number) {
-  @model = Model.after(next, @games.get(next) else [])
+  (@model, @is_shared) = (Model.after(next, @games.get(next) else []), false)
   @compare()
 }
 
@@ -105,6 +119,7 @@ fn Mirror.arrive_at(edit self, next: tour.Number) {
 fn Mirror.swap_tabs(edit self, edit other: Mirror) {
   other.tab = replace(edit @tab, other.tab)
   other.model = replace(edit @model, other.model)
+  other.is_shared = replace(edit @is_shared, other.is_shared)
   @compare()
 }
 
@@ -116,12 +131,19 @@ fn Mirror.compare(self) {
   expect @tab.is_disabled("Undo") == @model.earlier.is_empty()
   expect @tab.is_disabled("Redo") == @model.later.is_empty()
   expect json.decode<Progress>(@tab.stored(:local, "progress") else "\{}").fewest_pulls == @bests
+  expect @tab.address().starts_with("/?p=") == @is_shared
+  @compare_warning()
 
   // A dead end may take a moment to notice, but a game that can be won is never called wedged.
   is_lost = replayed.is_wedged() or @model.is_at_a_dead_end()
   expect if message(@tab).starts_with("Wedged!") { is_lost } else { not replayed.is_wedged() }
   wait(50ms)
   expect message(@tab).starts_with("Wedged!") == is_lost
+}
+
+fn Mirror.compare_warning(self) {
+  would_replace = @is_shared and not @kept_pulls().is_empty() and @kept_pulls() != @model.pulls
+  expect @tab.has_text(css(".deck"), "Playing on replaces your own game") == would_replace
 }
 
 test "the saved best counts only the pulls that stand, through undo, redo and starting over" {
@@ -162,6 +184,24 @@ test "however two tabs play, leave and come back, each shore has the game that i
       2 | 3 => mirror.choose(shores[rng.below(3)])
       4 => mirror.swap_tabs(edit other)
       else => mirror.follow_hints()
+    }
+  }
+}
+
+// Both tabs stay on one shore, so that each keeps meeting the other's game. The last link is a win.
+test "however two tabs play and open links, a shared position warns just while it would replace a game" {
+  set_time_limit(300s)
+  var rng = random.new(each(1..=3))
+  var mirror = open_mirror(1), other = open_mirror(1)
+  for _ in 0..10 {
+    mirror.open_position(1, ["L", "LR", "LRL", "LRLRR"][rng.below(4)])
+    for _ in 0..1 + rng.below(3) {
+      mirror.swap_tabs(edit other)
+      mirror.steps(["", "L", "R", "LR", "Z", "Y", "S"][rng.below(7)])
+      if rng.below(2) == 0 and not mirror.model.is_at_a_dead_end() {
+        mirror.tab.press("h")
+        mirror.compare()
+      }
     }
   }
 }

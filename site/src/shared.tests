@@ -143,3 +143,21 @@ test "a hint leaves the warning in sight" {
     expect not tab.overflows_horizontally(css("html, .deck [role=status]"))
   }
 }
+
+// A tab may be frozen when another saves, or hear of it a moment after the player's next press.
+test "no change replaces a game that the page hasn't heard of, until the warning has shown" {
+  set_time_limit(120s)
+  own = `{"pulls":["right"]}`
+  tab = open("/")
+  for (key, pulls_after) in [("left", 4), ("right", 4), ("z", 2), ("s", 0)] {
+    tab.visit(link_to_position(4, "RRR"))
+    expect message(tab) == notice
+    tab.store(:local, "game/4", own, is_heard: false)
+    tab.press(key)
+    expect tab.stored(:local, "game/4") == own
+    expect score(tab).starts_with("3 pulls,") and message(tab) == warning
+    tab.press(key)
+    expect score(tab).starts_with("{pulls_after} pulls,") and tab.stored(:local, "game/4") != own
+    tab.press("s")
+  }
+}
