@@ -11,7 +11,9 @@ KeptGame is Json { is_saved = true }
 // The games that the browser had no room for, which last as long as this page does.
 var unsaved = Map<Text, List<Side>>()
 
-fn key_for(id: Str) -> Text { "game/{id}" }
+pub const key_prefix = "game/"
+
+fn key_for(id: Str) -> Text { "{key_prefix}{id}" }
 
 // There are none if no game is kept, or if it can't be read.
 pub fn pulls(place: Place) -> List<Side> {

@@ -46,8 +46,9 @@ pub var is_link_refused = if router.query("p") is not none {
   router.query("made") is not none and @place is not :made(_)
 }
 
-// The player had another game on the shore of the shared position.
+// The player has another game on the shore of the shared position, so the page is warning of that.
 var has_own_game = false
+live other_tabs = storage.watch(kept.key_prefix, on.outside_change: look_for_own_game())
 
 // The last one that was found, which the player may have left since.
 var last_dead_end: DeadEnd? = none
@@ -63,12 +64,14 @@ fn latest_news() -> Text? {
     return "That link is cut short, damaged, or not a shore that can be played. Here's another shore."
   }
 
-  if @hint is some(hint) { return words.hint(hint) }
-  news = (news_of_game() + [@shared_note]).filter_map(line => line)
+  // A hint takes the place of everything but the warning.
+  note = if @hint is none or @has_own_game { @shared_note } else { none }
+  news = (news_of_game() + [note]).filter_map(line => line)
   if news.is_empty() { none } else { news.join(" ") }
 }
 
 fn news_of_game() -> List<Text?> {
+  if @hint is some(hint) { return [words.hint(hint)] }
   if @game.is_won() { return ["Every statue is home, and facing inland."] }
   if @is_wedged {
     return ["Wedged! No pull can mend this, so undo or start over."]
@@ -140,9 +143,21 @@ task list_first_shore { list_if_made() }
 
 // Only looking at a friend's position mustn't cost the player a game of their own.
 task keep_shared_position {
-  if not @is_shared { return }
-  own = kept_session().game.pulls
-  if own.is_empty() { kept.save(@place, @game) } else { @has_own_game = own != @game.pulls }
+  if @is_shared and kept_session().game.pulls.is_empty() { kept.save(@place, @game) }
+  look_for_own_game()
+}
+
+fn look_for_own_game() {
+  own = if @is_shared { kept_session().game.pulls } else { [] }
+  @has_own_game = not own.is_empty() and own != @game.pulls
+}
+
+// This tab may not yet have heard of a game that another has kept. A change that would replace it
+// then only brings up the warning.
+fn must_warn_first() -> Bool {
+  if @has_own_game { return false }
+  look_for_own_game()
+  @has_own_game
 }
 
 // To stay on a shore that's removed would bring its game back at the next pull.
@@ -175,7 +190,7 @@ fn keep_change() {
 }
 
 pub fn pull(side: Side) {
-  if @game.is_won() { return }
+  if @game.is_won() or must_warn_first() { return }
   before = @game
   @session.pull(side)
   if @game.pulls != before.pulls { keep_change() }
@@ -186,7 +201,7 @@ pub fn pull(side: Side) {
 
 pub fn undo() {
   (before, advised) = (@game, @hint)
-  if not @session.undo() { return }
+  if must_warn_first() or not @session.undo() { return }
   keep_change()
   clear_news()
   if advised is some(:undo(pulls)) and pulls > 1 { @hint = :undo(pulls - 1) }
@@ -202,7 +217,7 @@ pub fn redo() {
 }
 
 pub fn start_over() {
-  if not @session.start_over() { return }
+  if must_warn_first() or not @session.start_over() { return }
   keep_change()
   @reel = Reel()
   clear_news()
