@@ -63,6 +63,22 @@ test "tabs on different shores keep a game each" {
   expect score(first).starts_with("2 pulls,") and score(second).starts_with("3 pulls,")
 }
 
+test "choosing the present shore fetches another tab's game, and leaves one that's showing alone" {
+  set_time_limit(120s)
+  (first, second) = (open("/?shore=12"), open("/?shore=12"))
+  pull(second, "LRLRLRL")
+  choose(first, 12)
+  expect score(first).starts_with("7 pulls,")
+  pull(first, "L")
+  first.click("Undo")
+  choose(first, 12)
+  expect score(first).starts_with("7 pulls,")
+  first.click("Redo")
+  first.click("Hint")
+  expect score(first).starts_with("8 pulls,")
+  expect message(first) == "Pull left. You can finish in 7 pulls."
+}
+
 test "a game that this version of the page saved is read" {
   tab = open("/?shore=12")
   tab.store(:local, "game/12", `{"pulls":["left","right"]}`)

@@ -68,6 +68,22 @@ test "tabs on different made shores keep each other's listings, games and bests"
   expect listed(second) == ["B best 6, par 6", "A best 7, par 7"]
 }
 
+test "choosing the present made shore fetches its kept game, and a new name doesn't cost Redo" {
+  set_time_limit(120s)
+  (first, second) = (open(link_to(cove(), name: "Cove")), open(link_to(cove(), name: "Cove")))
+  pull(second, "RLL")
+  first.click("Shores")
+  first.click(css(".tile strong", text: "Cove"))
+  expect score(first).starts_with("3 pulls,")
+
+  first.click("Undo")
+  second.visit(link_to(cove(), name: "Bay"))
+  first.click("Shores")
+  first.click(css(".tile strong", text: "Bay"))
+  expect score(first).starts_with("2 pulls,") and first.is_enabled("Redo")
+  expect first.texts(css("h1")) == ["Bay"]
+}
+
 test "while storage is full, the list, its bests and its games last as long as the page" {
   set_time_limit(120s)
   tab = open("/")

@@ -144,6 +144,20 @@ test "a hint leaves the warning in sight" {
   }
 }
 
+test "choosing a shared position's shore goes back to the player's own game" {
+  set_time_limit(120s)
+  tab = open("/?shore=4")
+  start = picture(tab)
+  pull(tab, "RRRRRRRRRR")
+  tab.visit("/?p=s4.RR.02a85150")
+  tab.click("Hint")
+  choose(tab, 4)
+  expect score(tab).starts_with("10 pulls,") and tab.address() == "/?shore=4"
+  expect not tab.has_text(css("main"), "shared")
+  for _ in 0..10 { tab.click("Undo") }
+  expect picture(tab) == start and tab.is_disabled("Undo")
+}
+
 // A tab may be frozen when another saves, or hear of it a moment after the player's next press.
 test "no change replaces a game that the page hasn't heard of, until the warning has shown" {
   set_time_limit(120s)
