@@ -90,7 +90,8 @@ fn Mirror.follow_hints(edit self) {
 
 fn Mirror.choose(edit self, next: tour.Number) {
   player.choose(@tab, next)
-  if next == @model.number and not @model.game().is_won() { @compare() } else { @arrive_at(next) }
+  is_showing = next == @model.number and @kept_pulls() == @model.pulls
+  if is_showing { @compare() } else { @arrive_at(next) }
 }
 
 fn Mirror.visit(edit self, next: tour.Number) {
@@ -203,6 +204,23 @@ test "however two tabs play and open links, a shared position warns just while i
         mirror.compare()
       }
     }
+  }
+}
+
+test "whatever a tab is showing, choosing its shore gives the game that's kept" {
+  set_time_limit(300s)
+  var mirror = open_mirror(1), other = open_mirror(1)
+  var rng = random.new(each(1..=3))
+  for _ in 0..8 {
+    if rng.below(2) == 0 { mirror.swap_tabs(edit other) }
+    match rng.below(5) {
+      0 => mirror.open_position(1, ["L", "LRL", "LRLRR"][rng.below(3)])
+      1 => mirror.follow_hints()
+      else => mirror.steps(["L", "LR", "RLZ", "Z", "S"][rng.below(5)])
+    }
+
+    if rng.below(2) == 0 { mirror.swap_tabs(edit other) }
+    mirror.choose(1)
   }
 }
 
