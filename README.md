@@ -34,7 +34,9 @@ cost nothing.
 - A shore that's left won opens at its start, and so does one whose kept game can't be read. Coming
   back never records or changes a best.
 - Tabs on different shores don't erase each other's games or bests. On the same shore, the last change
-  is kept, and the other tab finds it when it next opens that shore.
+  is kept, and the other tab finds it when it next opens or chooses that shore.
+- Choosing a shore gives the game that's kept for it, even from a shared position on that shore. If
+  that's the unfinished game that's already showing, nothing changes, so Redo still works.
 - If storage is full, play goes on. A game that couldn't be saved lasts until the page is closed or
   reloaded, and its shore then opens at the start, and not at some earlier pull.
 - "Wedged!" shows when neither rope moves a statue, or rocks hold one on both sides off its platform.

@@ -130,9 +130,12 @@ pub fn go_to(take destination: Place) {
   list_if_made()
 }
 
-// Choosing the shore that's being played just goes back to it.
+// Gives the game that's kept for a shore. If that's already showing, it's left as it is, with its
+// Redo, though a made shore may have come under another name.
 pub fn choose(take destination: Place) {
-  if destination != @place or @game.is_won() { go_to(destination) } else { list_if_made() }
+  is_same_shore = destination.id() == @place.id()
+  @place = destination
+  if is_same_shore and kept_session().game == @game { list_if_made() } else { go_to(@place) }
 }
 
 fn list_if_made() {
