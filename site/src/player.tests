@@ -8,7 +8,9 @@ import ./rules/position
 import ./rules/ring { Ring }
 import ./rules/routes
 import ./rules/tour
+import ./scene/camera { Camera }
 import ./scene/field { Field }
+import ./scene/space { Bounds }
 
 // Every frame is painted, so the tests get by with a few small ones.
 pub fn open(address: Str, browser: Str = "tab") -> BrowserTab {
@@ -41,6 +43,11 @@ pub fn choose(tab: BrowserTab, number: tour.Number) {
 
 pub fn field_of(number: atlas.Number) -> Field {
   Field(Ring.round(number), atlas.shore(number).game.board.ground)
+}
+
+pub fn camera_on(tab: BrowserTab, ground: Bounds, is_overhead: Bool) -> Camera {
+  canvas = tab.bounding_box(css("canvas"))
+  Camera.fitting(ground, canvas.width, canvas.height, if is_overhead { 1.0 } else { 0.0 })
 }
 
 pub fn score(tab: BrowserTab) -> Text { tab.texts(css(".score > *")).join(", ") }
