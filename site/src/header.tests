@@ -1,7 +1,9 @@
 // The header lies on the picture, so these see that it's clear of all that's played with.
 import test_tabs { BrowserTab, css, open_blank_tab, wait }
+import ./maker { make }
 import ./player { camera_on, field_of, link_to, score }
 import ./rules/atlas
+import ./rules/design { Name }
 import ./rules/routes
 import ./rules/samples { copy_of }
 import ./scene/space { Vector }
@@ -60,5 +62,63 @@ test "on a narrow phone, the header is clear of the field, and each of its butto
     for button in ["Turn sound off", "Turn sound on", "How to play", "Close", "Shores", "Close"] {
       tab.tap(button)
     }
+  }
+}
+
+fn expect_header_is_clear_in_any_window(tab: BrowserTab, number: atlas.Number, is_overhead: Bool) {
+  if is_overhead { tab.press("v") }
+  for width in [320, 390, 480, 539, 540, 568, 619, 620, 760, 900] {
+    for height in [256, 320, 480, 640] {
+      tab.resize(width, height)
+      expect_header_is_clear(tab, number, is_overhead)
+      expect_buttons_suit_a_finger(tab, width)
+      expect camera_on(tab, field_of(number).bounds, is_overhead).scale >= 11.0
+
+      boxes = tab.bounding_boxes(css(".stage h1, .score, nav button"))
+      for i, box in boxes { expect not boxes[..i].any(other => other.overlaps(box)) }
+      expect not tab.overflows_horizontally(css("html, .stage h1"))
+    }
+  }
+}
+
+// Shore 971 has the longest heading, and the count here has four digits.
+test "on any touch screen, a numbered shore's header is clear of the field, whatever the count" {
+  set_time_limit(300s)
+  (number, pulls, is_overhead) = each((971, 0, false), (971, 0, true), (4, 1000, true))
+  tab = open_on_device("/?shore={number}")
+  tab.store(:local, "game/{number}", "\{\"pulls\":[{List.filled(pulls, `"right"`).join(",")}]}")
+  tab.reload()
+  expect score(tab).starts_with(pulls.with_noun("pull", "pulls"))
+  expect_header_is_clear_in_any_window(tab, number, is_overhead)
+}
+
+// These are the widest that's set large, words that take a line each, and the widest of all.
+test "on any touch screen, a made shore's header is clear of the field, whatever its name" {
+  set_time_limit(300s)
+  name: Name = each("W".repeat(10), "WWWWWWW WWWWWWWWWWWWWW WWWWWWW", "‱".repeat(30))
+  expect_header_is_clear_in_any_window(open_on_device(link_to(copy_of(12), name: name)), 12, true)
+}
+
+test "on any touch screen, the editor's header is clear of the field" {
+  set_time_limit(300s)
+  maker = make(open_on_device("/?shore=12"), 12)
+  maker.switch_rock(3, 3)
+  expect maker.par().starts_with("No route")
+  expect_header_is_clear_in_any_window(maker.tab, 12, true)
+}
+
+test "the picture stays still under a finger, whatever the editor says of the par" {
+  set_time_limit(120s)
+  maker = make(open_on_device("/?shore=12"), 12)
+  maker.switch_rock(3, 3)
+  for (width, height) in [(320, 568), (360, 640), (390, 800), (540, 320), (568, 320), (900, 640)] {
+    maker.tab.resize(width, height)
+    expect maker.par().starts_with("No route")
+    camera = camera_on(maker.tab, field_of(12).bounds, false)
+    maker.tab.press("z")
+    expect score(maker.tab).starts_with("Finding")
+    expect camera_on(maker.tab, field_of(12).bounds, false) == camera
+    expect maker.par() == "Par 15" and camera_on(maker.tab, field_of(12).bounds, false) == camera
+    maker.tab.press("y")
   }
 }

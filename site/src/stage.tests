@@ -1,5 +1,5 @@
 // These read the canvas back. The places in them are worked out by hand from the shores' maps.
-import test_tabs { BoundingBox, BrowserTab, TestColor, css, open_tab, wait }
+import test_tabs { BoundingBox, BrowserTab, TestColor, css, open_blank_tab, open_tab, wait }
 import ./player { field_of, pull, score }
 import ./rules/atlas
 import ./rules/board { Board }
@@ -249,10 +249,12 @@ fn expect_field_is_clear(tab: BrowserTab, bounds: space.Bounds, is_from_above: B
 
 // Shore 12 has the largest field, and shore 3 has the longest name.
 test "in any window, the field is large enough to read, and nothing covers it or a control" {
-  set_time_limit(120s)
+  set_time_limit(300s)
   (number, is_from_above) = each((3, false), (12, false), (12, true))
   bounds = field_of(number).bounds
-  tab = open_tab("/?shore={number}")
+  tab = open_blank_tab()
+  if each(false, true) { tab.add_touch_screen() }
+  tab.visit("/?shore={number}")
   tab.set_frame_rate(4)
   if is_from_above { tab.press("v") }
   for width in [320, 390, 480, 539, 540, 568, 619, 620, 760, 900] {
