@@ -52,6 +52,8 @@ cost nothing.
 - The result comes up under the picture, in the message's place, so it covers no statue or platform. In
   a window less than 1,100 pixels wide, it takes the place of the two ropes' buttons too. A window
   that's too short for both the picture and the controls scrolls to it.
+- The header never lies on the ring of rocks, the field or a statue. If a name needs more lines, the
+  field moves down. On a touch screen, the header's buttons are at least 44 pixels each way.
 - Where the picture is taller than it's wide, as on an upright phone, the whole ring of rocks shows,
   and no mark's letter is set at less than 11 pixels.
 
@@ -215,7 +217,8 @@ These are only tested:
   position within six pulls.
 - Each letter, outline and peg shows on the canvas, all along five shores' best routes, in both views.
 - The field is large enough to read, and the header and controls are clear of it, in forty sizes of
-  window from 320 by 256 up. In as many, the result is clear of the statues, their platforms and the
+  window from 320 by 256 up, with a mouse and with touch. With touch, the header is also tried with the
+  longest headings, a count of 1,000 and the editor. In as many sizes, the result is clear of the statues, their platforms and the
   controls.
 - Adding, removing, moving and turning a piece do just that, which is compared with a plain model. So are
   the placings that asking again goes through, against trying every one on three shores.

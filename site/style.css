@@ -18,16 +18,17 @@
 
 /* In a window that's too short for the field to be read, the page scrolls. */
 .game {
-  --least-stage-height: 11rem;
+  --least-header-height: 3.5rem;
+  --least-field-height: 7.5rem;
 
   display: grid;
-  grid-template: minmax(var(--least-stage-height), 1fr) auto / minmax(0, 1fr);
+  grid-template: 1fr auto / minmax(0, 1fr);
   min-height: 100dvh;
   background: var(--basalt);
   color: var(--cream);
 }
 
-.stage { position: relative }
+.stage { position: relative; padding-bottom: var(--least-field-height) }
 .picture, .picture canvas { position: absolute; width: 100%; height: 100%; touch-action: manipulation }
 .picture.is-over-mark { cursor: pointer }
 
@@ -52,17 +53,26 @@
 
 .whereabouts:empty { padding: 0 }
 
+/* src/stage.stet measures the header, and fits the field under it, however tall it turns out. */
 .stage > header {
-  position: absolute;
-  inset: 0 0 auto;
+  position: relative;
+  isolation: isolate;
   display: flex;
   align-items: center;
   gap: 0.75rem;
-  padding: 0.6rem 1.25rem 2rem;
-  background: radial-gradient(28rem 5.5rem at 0 0, var(--scrim), transparent),
-    radial-gradient(34rem 5.5rem at 100% 0, var(--scrim), transparent);
+  min-height: var(--least-header-height);
+  padding: 0.5rem 1.25rem 0;
   text-shadow: 0 1px 3px rgb(10 20 40 / 0.6);
   pointer-events: none;
+}
+
+.stage > header::before {
+  content: "";
+  position: absolute;
+  inset: 0 0 -2rem;
+  z-index: -1;
+  background: radial-gradient(28rem 5.5rem at 0 0, var(--scrim), transparent),
+    radial-gradient(34rem 5.5rem at 100% 0, var(--scrim), transparent);
 }
 
 /* The header's shading reaches over the field, so only its words and buttons take a press. */
@@ -82,7 +92,7 @@
   text-transform: uppercase;
 }
 
-.score { display: grid; margin: 0; line-height: 1.2; text-align: end; white-space: nowrap }
+.score { display: grid; margin: 0; font-size: 0.875rem; line-height: 1.2; text-align: end; white-space: nowrap }
 .score strong { font: 700 1.35rem/1.15 var(--font-heading) }
 
 .deck {
@@ -149,6 +159,10 @@ dialog.confirm { overflow-wrap: anywhere }
 .stage nav button:hover { background: rgb(20 26 48 / 0.75) }
 .stage nav [aria-pressed="true"] { color: var(--gold) }
 
+@media (pointer: coarse) {
+  .stage nav button { min-width: 44px }
+}
+
 /* Between the ropes, the tools would need a second row, which a phone on its side has no room for. */
 @media (width < 820px) {
   .deck { grid-template-areas: "left message right" "tools tools tools" }
@@ -177,17 +191,10 @@ dialog.confirm { overflow-wrap: anywhere }
   .rope svg { display: none }
 }
 
-/* scene/camera.stet leaves room for the header's second row below this width. */
 @media (width < 540px) {
-  .game { --least-stage-height: 15rem }
-
-  .stage > header {
-    flex-wrap: wrap;
-    gap: 0.3rem 0.5rem;
-    padding-inline: 0.75rem;
-    background: linear-gradient(var(--scrim) 30%, transparent);
-  }
-
+  .game { --least-header-height: 5.875rem; --least-field-height: 9.125rem }
+  .stage > header { flex-wrap: wrap; gap: 0.15rem 0.5rem; padding: 0.3rem 0.75rem 0 }
+  .stage > header::before { background: linear-gradient(var(--scrim) 30%, transparent) }
   .stage nav { gap: 0.2rem; margin: 0 }
   .stage hgroup { flex: 1 0 100% }
   .score { margin-inline-end: auto; text-align: start }
@@ -201,6 +208,13 @@ dialog.confirm { overflow-wrap: anywhere }
   .deck.has-result { grid-template: "message" minmax(8.4rem, auto) "tools" auto / minmax(0, 1fr) }
 }
 
+/* This lets the score share a row with four buttons that are large enough for a finger. */
+@media (width < 360px) {
+  .stage > header { column-gap: 0.2rem; padding-inline: 0.5rem }
+  .stage nav { gap: 0.1rem }
+  .score { font-size: 0.8rem }
+}
+
 /* A long name takes two small lines, in the room that the game's title and one large line had. */
 @media (width < 1300px) {
   .is-long p { display: none }
@@ -212,8 +226,6 @@ dialog.confirm { overflow-wrap: anywhere }
 }
 
 /* The editor's controls stand beside its picture wherever there's more room there than under it. */
-.game.is-editing { grid-template-rows: 1fr auto }
-
 @media (orientation: landscape) and (width >= 540px) {
   .game.is-editing { grid-template: 100dvh / minmax(0, 1fr) clamp(14.5rem, 30vw, 22rem) }
 }

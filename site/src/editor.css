@@ -59,11 +59,15 @@ legend { position: absolute; clip-path: inset(50%) }
   .message { min-height: 4.05em }
 }
 
-/* scene/camera.stet leaves room for the header's second row in a picture this narrow. */
 @container (width < 540px) {
-  .stage > header { flex-wrap: wrap; gap: 0.2rem 0.4rem; padding: 0.3rem 0.75rem 2rem }
+  .stage > header { flex-wrap: wrap; gap: 0.2rem 0.4rem; min-height: 5.875rem; padding: 0.3rem 0.75rem 0 }
   .name { flex-basis: 100% }
-  .score { flex: 1 1 0; font-size: 0.8rem; text-align: start; white-space: normal }
+  .score { flex: 1 1 0; min-width: 0; font-size: 0.8rem; text-align: start }
+}
+
+/* The longest verdict's two lines always have their room, so the picture doesn't move as it comes. */
+@container (width < 380px) {
+  .score span { min-height: 2.4em; white-space: normal }
 }
 
 @media (orientation: landscape) and (width >= 540px) {

@@ -59,8 +59,11 @@ test "on a narrow phone, the header is clear of the field, and each of its butto
     }
 
     expect_buttons_suit_a_finger(tab, width)
+
+    // A dialog's Close may come up where Shores was, and the page would drop a double tap there.
     for button in ["Turn sound off", "Turn sound on", "How to play", "Close", "Shores", "Close"] {
       tab.tap(button)
+      wait(600ms)
     }
   }
 }

@@ -1,8 +1,7 @@
 // What the editor's tests do and read, as someone who makes a shore would.
 import test_tabs { BrowserTab, becomes_true, css }
-import ./player { field_of }
+import ./player { camera_on, field_of }
 import ./rules/atlas
-import ./scene/camera { Camera }
 import ./scene/space { Pixel, Vector }
 
 pub data Maker { tab: BrowserTab, number: atlas.Number }
@@ -16,8 +15,7 @@ pub fn make(tab: BrowserTab, number: atlas.Number) -> Maker {
 
 // Where a place is on the canvas, in the usual view. `z` is a height above it.
 pub fn Maker.pixel(self, row: Int, column: Int, z: F64 = 0.0) -> Pixel {
-  box = @tab.bounding_box(css("canvas"))
-  camera = Camera.fitting(field_of(@number).bounds, box.width, box.height, 0.0)
+  camera = camera_on(@tab, field_of(@number).bounds, false)
   camera.project(Vector { x: F64(column - 1) / 2.0, y: F64(row - 1) * 0.866, z })
 }
 

@@ -1,10 +1,9 @@
 // Sending a position and opening Shores at 390 by 800, by touch alone.
 import test_tabs { BrowserTab, css, open_blank_tab, role, wait }
 import ./maker { Maker }
-import ./player { field_of, link_to, message, picture, score }
+import ./player { camera_on, field_of, link_to, message, picture, score }
 import ./rules/routes
 import ./rules/samples { cove }
-import ./scene/camera { Camera }
 
 with test_tabs
 
@@ -32,7 +31,7 @@ fn expect_nothing_is_cut_off(tab: BrowserTab) {
   }
 
   (field, canvas) = (field_of(1), tab.bounding_box(css("canvas")))
-  camera = Camera.fitting(field.bounds, canvas.width, canvas.height, 0.0)
+  camera = camera_on(tab, field.bounds, false)
   for rock in field.edge_rocks {
     for corner in rock.solid.faces.flat_map(face => face.corners) {
       pixel = camera.project(corner)

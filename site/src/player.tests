@@ -46,8 +46,9 @@ pub fn field_of(number: atlas.Number) -> Field {
 }
 
 pub fn camera_on(tab: BrowserTab, ground: Bounds, is_overhead: Bool) -> Camera {
-  canvas = tab.bounding_box(css("canvas"))
-  Camera.fitting(ground, canvas.width, canvas.height, if is_overhead { 1.0 } else { 0.0 })
+  (canvas, header) = (tab.bounding_box(css("canvas")), tab.bounding_box(css(".stage > header")))
+  overhead = if is_overhead { 1.0 } else { 0.0 }
+  Camera.fitting(ground, canvas.width, canvas.height, header.height, overhead)
 }
 
 pub fn score(tab: BrowserTab) -> Text { tab.texts(css(".score > *")).join(", ") }

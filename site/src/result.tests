@@ -1,7 +1,6 @@
 import test_tabs { BoundingBox, BrowserTab, css }
-import ./player { field_of, open, pull, score }
+import ./player { camera_on, field_of, open, pull, score }
 import ./rules/routes
-import ./scene/camera { Camera }
 import ./scene/space { Vector, base_of, bounds_of }
 
 with test_tabs
@@ -9,8 +8,7 @@ with test_tabs
 // A box round each platform, its curb, and the tallest statue that could stand on it.
 fn ending(tab: BrowserTab, number: atlas.Number, is_overhead: Bool) -> List<BoundingBox> {
   (game, canvas) = (atlas.shore(number).game, tab.bounding_box(css("canvas")))
-  ground = field_of(number).bounds
-  camera = Camera.fitting(ground, canvas.width, canvas.height, if is_overhead { 1.0 } else { 0.0 })
+  camera = camera_on(tab, field_of(number).bounds, is_overhead)
   game.platforms.map(platform => {
     base = bounds_of(base_of(platform))
     first = camera.project(Vector { x: base.west - 0.13, y: base.north - 0.13, z: 3.0 })

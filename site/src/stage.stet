@@ -1,5 +1,6 @@
 // The canvas, and the loop that paints it.
 import browser
+import page
 import ./deck
 import ./draft
 import ./hand
@@ -52,7 +53,8 @@ fn swing_view(seconds: F64) {
 }
 
 pub fn camera_for(width: F64, height: F64) -> Camera {
-  Camera.fitting(@field.bounds, width, height, eased(@overhead))
+  header = page.rect(".stage > header") else panic("the picture always has a header")
+  Camera.fitting(@field.bounds, width, height, header.height, eased(@overhead))
 }
 
 pub fn ground_under(event: PointerEvent) -> Vector {

@@ -1,6 +1,6 @@
 // These read the canvas back. The places in them are worked out by hand from the shores' maps.
 import test_tabs { BoundingBox, BrowserTab, TestColor, css, open_blank_tab, open_tab, wait }
-import ./player { field_of, pull, score }
+import ./player { camera_on, field_of, pull, score }
 import ./rules/atlas
 import ./rules/board { Board }
 import ./rules/routes
@@ -23,12 +23,7 @@ fn open_shore(
   tab.set_frame_rate(10)
   if is_overhead { tab.click("View from above") }
   wait(700ms)
-  box = tab.bounding_box(css("canvas"))
-  bounds = field_of(number).bounds
-  Viewer {
-    tab,
-    camera: Camera.fitting(bounds, box.width, box.height, if is_overhead { 1.0 } else { 0.0 }),
-  }
+  Viewer { tab, camera: camera_on(tab, field_of(number).bounds, is_overhead) }
 }
 
 // The column and the row are those of a character in the map, counting from 0.
@@ -226,8 +221,7 @@ test "all along a route, each letter, outline and peg can be seen, whoever stand
 
 fn expect_field_is_clear(tab: BrowserTab, bounds: space.Bounds, is_from_above: Bool) {
   canvas = tab.bounding_box(css("canvas"))
-  camera =
-    Camera.fitting(bounds, canvas.width, canvas.height, if is_from_above { 1.0 } else { 0.0 })
+  camera = camera_on(tab, bounds, is_from_above)
   expect camera.scale >= 11.0
 
   first = camera.project(Vector { x: bounds.west, y: bounds.north })

@@ -10,14 +10,15 @@ pub data Camera {
   rise: F64,   // How much a step upward moves it up the screen.
 }
 
-// The pixels along the top that the page's header lies over. style.css gives it a second row on a
-// narrow screen.
-fn header_height(width: F64) -> F64 {
-  if width < 540.0 { 94.0 } else { 56.0 }
-}
-
-// Fits the open ground into the canvas. `overhead` goes from 0, for the usual view, to 1.
-pub fn Camera.fitting(ground: Bounds, width: F64, height: F64, overhead: F64) -> Camera {
+// Fits the open ground into the canvas, below the pixels along its top that the page's header lies
+// over. `overhead` goes from 0, for the usual view, to 1.
+pub fn Camera.fitting(
+  ground: Bounds,
+  width: F64,
+  height: F64,
+  header_height: F64,
+  overhead: F64,
+) -> Camera {
   // A tall screen has room for a steeper view, in which the statues hide less.
   is_tall = height > width
   depth = mix(if is_tall { 0.9 } else { 0.7 }, 1.0, overhead)
@@ -28,10 +29,10 @@ pub fn Camera.fitting(ground: Bounds, width: F64, height: F64, overhead: F64) ->
   above = mix(3.0, 1.2, overhead)
   below = if is_tall { 2.4 } else { 1.35 }
 
-  room = max(height - header_height(width), 1.0)
+  room = max(height - header_height, 1.0)
   tallness = above + (ground.south - ground.north) * depth + below
   scale = min(width / (ground.east - ground.west + 2.0 * beside), room / tallness)
-  top = header_height(width) + (room - tallness * scale) * 0.6
+  top = header_height + (room - tallness * scale) * 0.6
   origin = Pixel {
     x: width / 2.0 - ground.center_x() * scale,
     y: top + (above - ground.north * depth) * scale,
