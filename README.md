@@ -54,6 +54,8 @@ cost nothing.
   that's too short for both the picture and the controls scrolls to it.
 - The header never lies on the ring of rocks, the field or a statue. If a name needs more lines, the
   field moves down. On a touch screen, the header's buttons are at least 44 pixels each way.
+- If the browser resets its graphics, the picture is back within a second of its restoring the canvas,
+  in play and in the editor.
 - Where the picture is taller than it's wide, as on an upright phone, the whole ring of rocks shows,
   and no mark's letter is set at less than 11 pixels.
 

@@ -24,7 +24,7 @@ pub fn Easel.on(canvas: HTMLCanvasElement) -> Easel? {
 pub fn Easel.paint(edit self, field: Field, camera: Camera, palette: Palette, frame: Frame) {
   if camera.width < 1.0 or camera.height < 1.0 { return }
   look = Look { field, camera, palette, density: window.device_pixel_ratio.clamp(1.0, 2.0) }
-  if @land != look {
+  if @land != look or is_reset(@pen) or is_reset(@land_pen) {
     resize(@pen, look)
     resize(@land_pen, look)
     picture.paint_land(Brush { pen: @land_pen, camera, palette }, field)
@@ -45,3 +45,7 @@ fn resize(pen: CanvasRenderingContext2D, look: Look) {
   pen.line_join = :round
   pen.line_cap = :round
 }
+
+// After losing its graphics, the browser gives each canvas back blank, and without what `resize`
+// set on its pen.
+fn is_reset(pen: CanvasRenderingContext2D) -> Bool { pen.line_join != :round }
