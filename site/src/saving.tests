@@ -35,3 +35,68 @@ test "a notice that's been dismissed comes back for a made shore's best" {
   tab.reload()
   expect listed(tab) == ["Cove par 7"]
 }
+
+// L and R are the ropes, and any other letter is its own key.
+fn press(tab: BrowserTab, letters: Str) {
+  for letter in letters.chars {
+    tab.press(match letter {
+      'L' => "left"
+      'R' => "right"
+      else => "{letter}"
+    })
+  }
+}
+
+type Notice = unseen | showing | dismissed
+
+// Each way of saving something, with the keys that come before the storage fills, and after.
+table Save    | address: Str | before: Str    | after: Str | is_best: Bool {
+  pull        | "/?shore=1"  | ""             | "L"        | false
+  undo        | "/?shore=1"  | "LR"           | "z"        | false
+  redo        | cove_address | "RLz"          | "y"        | false
+  sound       | "/?shore=1"  | ""             | "m"        | false
+  best        | "/?shore=1"  | "LRLR"         | "R"        | true
+  better_best | "/?shore=1"  | "RLLLRRRsLRLR" | "R"        | true
+  made_best   | cove_address | "RLLLRR"       | "R"        | true
+}
+
+test "whatever can't be saved, one notice says so, and once dismissed it returns just for a best" {
+  set_time_limit(300s)
+  (save, notice) = (Save.all[each(0..Save.all.size)], each(Notice.unseen, :showing, :dismissed))
+  tab = open(save.address)
+  press(tab, save.before)
+  tab.set_storage_full(true)
+  if notice != :unseen { press(tab, "m") }
+  if notice == :dismissed { tab.click("Dismiss") }
+  expect notices(tab) == (if notice == :showing { 1 } else { 0 })
+  press(tab, save.after)
+  expect notices(tab) == (if notice == :dismissed and not save.is_best { 0 } else { 1 })
+}
+
+test "a link whose position or shore can't be kept says so as it opens" {
+  tab = open("/")
+  tab.set_storage_full(true)
+  tab.visit(each("/?p=s4.RRR.30f78626", cove_address))
+  expect notices(tab) == 1
+}
+
+test "a win that's no new best doesn't bring the notice back, and saving all of it takes it away" {
+  set_time_limit(120s)
+  (address, win) = each(("/?shore=1", "LRLRR"), (cove_address, "RLLLRRR"))
+  tab = open(address)
+  tab.set_storage_full(true)
+  press(tab, win)
+  if each(false, true) {
+    tab.click("Dismiss")
+    press(tab, "zy")
+    expect notices(tab) == 0
+    return
+  }
+
+  // The game is saved first, and the best only at the next win.
+  tab.set_storage_full(false)
+  press(tab, "z")
+  expect notices(tab) == 1
+  press(tab, "y")
+  expect notices(tab) == 0
+}
