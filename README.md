@@ -39,6 +39,10 @@ cost nothing.
   that's the unfinished game that's already showing, nothing changes, so Redo still works.
 - If storage is full, play goes on. A game that couldn't be saved lasts until the page is closed or
   reloaded, and its shore then opens at the start, and not at some earlier pull.
+- When a game, a best, the list of made shores or the sound's setting can't be saved, one notice under
+  the picture says "Your changes couldn't be saved on this device." It goes once all that failed has
+  been saved. After it's dismissed, only a new best that can't be saved brings it back, until a reload.
+  The editor has its own message for a draft.
 - "Wedged!" shows when neither rope moves a statue, or rocks hold one on both sides off its platform.
   It also shows, within a second, whenever pulls can lead to at most 2,000 positions and none of them
   wins. That counts the present position, and tells twins apart. Larger hopeless games may go

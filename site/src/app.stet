@@ -9,11 +9,16 @@ import ./editor { Editor }
 import ./help { Help }
 import ./keys
 import ./play
+import ./saving { UnsavedNotice }
 import ./share { UncopiedLink }
 import ./shores { Shores }
 import ./sound
 import ./stage { Stage }
 import ./workbench
+
+// No save goes round the notice. The last three of these change a slot: two report to `saving`, and
+// the editor has its own message for the draft.
+claim never uses Storage.set except [saving.write, saving.discard_stale, play.record_win, sound.switch, draft.save]
 
 type Popup = shores | help
 
@@ -36,6 +41,7 @@ view Page() {
           <Menu/>
         </header>
       </div>
+      <UnsavedNotice/>
       <Deck on.browse={@popup = :shores}/>
     }
     if @popup == :shores { <Shores on.close={@popup = none}/> }

@@ -5,6 +5,7 @@ import ./hand { Tool }
 import ./rules/design { Design, cut_to_fit, longest_name }
 import ./rules/layout { Layout, Piece }
 import ./rules/puzzle { Par, most_pulls }
+import ./saving { UnsavedNotice }
 import ./scene/figure
 import ./share { CopyLink }
 import ./words
@@ -27,6 +28,7 @@ pub view Editor(design: Design, children: view()) {
   </div>
   <section class="panel" aria-label="Editor">
     <p class="message" role="status" class.is-refusal={hand.is_refused}>{hand.message}</p>
+    <UnsavedNotice/>
     <Tools/>
     <Pieces layout={design.layout}/>
     <ParRequest/>

@@ -4,6 +4,7 @@ import json { Json }
 import ./rules/game { Game }
 import ./rules/grid { Side }
 import ./rules/place { Place }
+import ./saving
 
 data KeptGame { pulls: List<Side> }
 KeptGame is Json { is_saved = true }
@@ -25,16 +26,17 @@ pub fn pulls(place: Place) -> List<Side> {
 pub fn save(place: Place, game: Game) {
   key = key_for(place.id())
   _ = @unsaved.swap_remove(key)
-  if not game.pulls.is_empty() and not game.is_won() {
-    if Storage.set(:local, key, json.encode(KeptGame { pulls: game.pulls })) { return }
+  if game.pulls.is_empty() or game.is_won() {
+    saving.write(key, none)
+  } else if not saving.write(key, json.encode(KeptGame { pulls: game.pulls })) {
     @unsaved[key] = game.pulls
-  }
 
-  // Whatever was kept before is no longer the player's game.
-  _ = Storage.set(:local, key, none)
+    // Whatever was kept before is no longer the player's game.
+    saving.discard_stale(key)
+  }
 }
 
 pub fn forget(id: Str) {
   _ = @unsaved.swap_remove(key_for(id))
-  _ = Storage.set(:local, key_for(id), none)
+  saving.write(key_for(id), none)
 }

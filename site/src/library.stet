@@ -8,6 +8,7 @@ import ./rules/game { Game }
 import ./rules/link
 import ./rules/listing { Listing }
 import ./rules/place { Made, made_id, made_prefix }
+import ./saving
 
 // The listings that the browser had no room for, which last as long as this page does.
 var unsaved = Map<Text, Listing>()
@@ -22,9 +23,9 @@ fn ids() -> Set<Text> {
   Set.of(Storage.keys(:local).filter(key => key.starts_with(made_prefix)) + @unsaved.keys())
 }
 
-fn save(id: Str, listing: Listing) {
+fn save(id: Str, listing: Listing, is_best: Bool = false) {
   _ = @unsaved.swap_remove(id)
-  if not Storage.set(:local, id, json.encode(listing)) { @unsaved[id] = listing }
+  if not saving.write(id, json.encode(listing), is_best: is_best) { @unsaved[id] = listing }
 }
 
 fn next_turn() -> Int {
@@ -51,13 +52,14 @@ pub fn record_win(made: Made, game: Game) {
   id = made_id(made.puzzle.layout)
   earlier = listings(id)
   var listing = Listing(made, earlier.first()?.turn else next_turn(), earlier)
+  before = listing.best
   listing.record_win(game)
-  save(id, listing)
+  save(id, listing, is_best: listing.best != before)
 }
 
 pub fn remove(id: Str) {
   _ = @unsaved.swap_remove(id)
-  _ = Storage.set(:local, id, none)
+  saving.write(id, none)
   kept.forget(id)
 }
 

@@ -15,11 +15,12 @@ import ./rules/position { Position }
 import ./rules/progress { Progress }
 import ./rules/search { Hint }
 import ./rules/session { Session }
+import ./saving
 import ./scene/motion { Motion, Reel }
 import ./sound
 import ./words
 
-live saved = storage.slot("progress", Progress())
+live saved = storage.slot("progress", Progress(), shows_notice: false)
 pub live progress = @saved.value
 
 // The position whose link opened the page, until the player changes the game or leaves the shore.
@@ -187,9 +188,17 @@ fn keep_change() {
   kept.save(@place, current)
   if not current.is_won() { return }
   match @place {
-    :numbered(number) => @saved.change(it => it.record_win(number, current))
+    :numbered(number) => record_win(number, current)
     :made(made) => library.record_win(made, current)
   }
+}
+
+fn record_win(number: atlas.Number, won: Game) {
+  proved require won.is_won()
+
+  before = @progress.best(number)
+  @saved.change(it => it.record_win(number, won))
+  saving.report("progress", @saved.has_failed, is_best: @progress.best(number) != before)
 }
 
 pub fn pull(side: Side) {

@@ -100,3 +100,18 @@ test "a win that's no new best doesn't bring the notice back, and saving all of 
   press(tab, "y")
   expect notices(tab) == 0
 }
+
+test "in any window, the notice is in sight and covers nothing, and the keys work once it's gone" {
+  set_time_limit(120s)
+  (width, height) = each((320, 256), (320, 480), (568, 320), (1280, 800))
+  tab = open("/?shore=12")
+  tab.resize(width, height)
+  tab.set_storage_full(true)
+  press(tab, "L")
+  notice = tab.bounding_box(role(:alert))
+  expect notice.y >= 0.0 and (notice.y + notice.height).floor() <= F64(height)
+  expect not tab.bounding_boxes(css(".stage, .deck")).any(box => box.overlaps(notice))
+  tab.click("Dismiss")
+  press(tab, "R")
+  expect score(tab).starts_with("2 pulls,") and notices(tab) == 0
+}
