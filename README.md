@@ -9,12 +9,18 @@ such as `?shore=77` always leads to the same one. Your best results and your unf
 kept in your browser. You can also make a shore of your own, and send a friend its link, or the
 position that you're stuck in.
 
-It's written in Stet, whose pages are experimental. It has been tried only in Chromium.
+It's written in Stet, whose pages are experimental. It has been tried only in Chromium. The times that
+are promised below assume that the page has loaded fully. If a download stalls, a par or a "Wedged!" may
+not come.
 
     stet run --watch    # serves it at http://127.0.0.1:8080, and needs Node 22.15 or later
     stet prove          # proves the claims
-    stet test           # runs the tests, which need Chromium too
+    stet test --scripts # runs the tests, which need Chromium too
     stet release        # writes the site to site/dist
+
+The gate leaves out one slow test, which crashes Chromium's graphics. To run it:
+
+    stet build && SITE=site/tmp/site slow/graphics_reset.mjs
 
 ## How to play
 
@@ -189,10 +195,15 @@ Links:
 - Even a position's link that's written by hand can only give a game of 1 to 200 pulls, played from its
   shore's own start.
 
-The proofs stop short of the page. So none of these is proved:
+Saving:
+
+- Only five named functions write to storage, and the one for games and made shores reports each write
+  that's refused. That the notice then shows, and that the rest is reported, is only tested.
+
+Otherwise the proofs stop short of the page. So none of these is proved:
 
 - Saving a game, a best or a draft, and finding it again. That includes the warning before a shared
-  position replaces your own game.
+  position replaces your own game, and which game a chosen shore gives.
 - Putting a link into the address or the clipboard, and taking it out.
 - What the page draws and says, how many stars it gives, and which rope, shore and par it passes to a rule.
 
@@ -216,6 +227,10 @@ These are only tested:
   places, and see that the pivot stays still during a pull.
 - The right pulls are written to storage and read back, and coming back changes no best. Two tabs are
   compared with a plain model, and storage is tried full and damaged.
+- The warning on a shared position, and choosing the present shore, are compared with that model too. The
+  warning is also tried after a real Back, and with a game that the tab hasn't heard of.
+- The notice of a failed save, for each thing that's saved, and whether it's new, showing or dismissed.
+- The picture comes back after any of its canvases is wiped, and after a real crash of the graphics.
 - The limit of 2,000 positions, which is tried at 1,959 and at 2,036. A dead end that the page remembers
   from one shore isn't reported on another, and "Wedged!" comes and goes as a plain model says.
 - The address leads back to the shore that's being played, however that was reached.
@@ -224,8 +239,8 @@ These are only tested:
 - Each letter, outline and peg shows on the canvas, all along five shores' best routes, in both views.
 - The field is large enough to read, and the header and controls are clear of it, in forty sizes of
   window from 320 by 256 up, with a mouse and with touch. With touch, the header is also tried with the
-  longest headings, a count of 1,000 and the editor. In as many sizes, the result is clear of the statues, their platforms and the
-  controls.
+  longest headings, a count of 1,000 and the editor. In as many sizes, the result is clear of the
+  statues, their platforms and the controls.
 - Adding, removing, moving and turning a piece do just that, which is compared with a plain model. So are
   the placings that asking again goes through, against trying every one on three shores.
 - A made shore's link is refused if it's cut anywhere, or has a character changed or added. That's tried
@@ -243,8 +258,8 @@ These are only tested:
   control is cut off while a position is sent, and Shores opens with its buttons in sight.
 
 The scenery was checked by eye. The page's speed was checked by hand, the five seconds for a par
-included. So were a browser that won't copy a link, and a page that Back wakes without loading it,
-which the tests' browser never does. Nobody has listened to the sounds.
+included. So were a browser that won't copy a link, and a game of your own on a page that Back wakes
+without loading it. Touch was only emulated, and nobody has listened to the sounds.
 
 ## Where the brief was silent
 
@@ -270,10 +285,14 @@ which the tests' browser never does. Nobody has listened to the sounds.
   placing.stet and link.stet. position.stet has the link to a position.
 - site/src/scene/ paints a frame on the 2D canvas. picture.stet puts the parts together.
 - site/src/play.stet holds the game in progress, kept.stet saves it, and library.stet saves the list of
-  made shores. draft.stet holds the shore that's being made, and hand.stet the editor's tool and cursor.
-  The other files there are their views and controls.
+  made shores. Both write through saving.stet, which has the notice. draft.stet holds the shore that's
+  being made, and hand.stet the editor's tool and cursor. The other files there are their views and
+  controls.
+- test/ and slow/ have scripts that drive the built site in Chromium.
 
 Of Stet's own parts, it uses the look, icons, dialog, tooltips, shortcuts, toasts and extra/undo. Only
 the answers to copying a link are toasts, since the other messages are about the position, and have to
-stay until it changes. It leaves out extra/data_table, since the uncharted wins and the made shores are
-grids of buttons in a fixed order, like the twelve, with no columns to sort or filter.
+stay until it changes. The notice of a failed save isn't a toast or Stet's own notice, since it stays
+during play, and those would lie on the field or the controls. It leaves out extra/data_table, since the
+uncharted wins and the made shores are grids of buttons in a fixed order, like the twelve, with no
+columns to sort or filter.
