@@ -175,3 +175,17 @@ test "no change replaces a game that the page hasn't heard of, until the warning
     tab.press("s")
   }
 }
+
+test "the warning is in sight in any window, even one that has to scroll" {
+  set_time_limit(120s)
+  (width, height) = each((320, 256), (320, 480), (568, 256))
+  tab = open("/?shore=1")
+  tab.resize(width, height)
+  pull(tab, "R")
+  for letters in ["LRL", "LRLRR"] {
+    tab.visit(link_to_position(1, letters))
+    wait(1s)
+    box = tab.bounding_box(css(".deck p:not(.sr-only)", showing: warning))
+    expect box.y >= 0.0 and (box.y + box.height).floor() <= F64(height)
+  }
+}
