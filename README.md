@@ -127,8 +127,8 @@ keyboard, the arrows move a cursor and Enter presses there, and the help lists t
 - Opening it never costs you a game. If you have none on that shore, the position is kept as yours.
   If you have another, yours is only replaced once you pull, undo or start over.
 - The page warns of that just while a different unfinished game of yours is kept there, whenever and in
-  whichever tab you played it, and beside any hint. If it only learns of that game as you pull, undo or
-  start over, that press shows the warning and changes nothing.
+  whichever tab you played it, and beside any hint. A short window scrolls to the warning. If the page
+  only learns of that game as you pull, undo or start over, that press warns and changes nothing.
 - A game that's won can be sent too, and opens at its result. Opening it never records a best, but
   any win that you come to afterward does, even by Undo and Redo.
 - A link that's cut short or can't be read says so, and leads where an unknown address does. So does one

@@ -13,9 +13,17 @@ pub var hovered_rope: Side? = none
 pub view Deck(on.browse) {
   live has_result = play.game.is_won() and not play.reel.is_playing()
 
+  // A short window scrolls, and the warning mustn't be left out of sight.
+  task show_warning {
+    run while play.is_warning
+
+    Window.scroll_into_view(if @has_result { "shared-note" } else { "message" })
+  }
+
   <footer class="deck" class.has-result={@has_result}>
     <RopeButton side={:left}/>
     <p
+      id="message"
       role="status"
       class.is-hint={play.hint is not none or play.is_link_refused or play.is_shared}
       class.sr-only={@has_result}

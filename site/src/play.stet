@@ -47,8 +47,9 @@ pub var is_link_refused = if router.query("p") is not none {
   router.query("made") is not none and @place is not :made(_)
 }
 
-// The player has another game on the shore of the shared position, so the page is warning of that.
+// The player has another game on the shore of the shared position.
 var has_own_game = false
+pub live is_warning = @is_shared and @has_own_game
 live other_tabs = storage.watch(kept.key_prefix, on.outside_change: look_for_own_game())
 
 // The last one that was found, which the player may have left since.
@@ -66,7 +67,7 @@ fn latest_news() -> Text? {
   }
 
   // A hint takes the place of everything but the warning.
-  note = if @hint is none or @has_own_game { @shared_note } else { none }
+  note = if @hint is none or @is_warning { @shared_note } else { none }
   news = (news_of_game() + [note]).filter_map(line => line)
   if news.is_empty() { none } else { news.join(" ") }
 }
@@ -159,9 +160,9 @@ fn look_for_own_game() {
 // This tab may not yet have heard of a game that another has kept. A change that would replace it
 // then only brings up the warning.
 fn must_warn_first() -> Bool {
-  if @has_own_game { return false }
+  if @is_warning { return false }
   look_for_own_game()
-  @has_own_game
+  @is_warning
 }
 
 // To stay on a shore that's removed would bring its game back at the next pull.

@@ -26,7 +26,7 @@ pub view Result(on.browse) {
           "Home in {@pulls.with_noun("pull", "pulls")}. It can be done in {play.shore.par}."
         }
       </p>
-      if play.shared_note is some(note) { <p class="shared">{note}</p> }
+      if play.shared_note is some(note) { <p id="shared-note" class="shared">{note}</p> }
     </div>
     <div class="row">
       if @excess > 0 {
