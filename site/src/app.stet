@@ -18,7 +18,13 @@ import ./workbench
 
 // No save goes round the notice. The last three of these change a slot: two report to `saving`, and
 // the editor has its own message for the draft.
-claim never uses Storage.set except [saving.write, saving.discard_stale, play.record_win, sound.switch, draft.save]
+claim never uses Storage.set except [
+  saving.write,
+  saving.discard_stale,
+  play.record_win,
+  sound.switch,
+  draft.save,
+]
 
 type Popup = shores | help
 
