@@ -42,7 +42,8 @@ cost nothing.
 - Tabs on different shores don't erase each other's games or bests. On the same shore, the last change
   is kept, and the other tab finds it when it next opens or chooses that shore.
 - Choosing a shore gives the game that's kept for it, even from a shared position on that shore. If
-  that's the unfinished game that's already showing, nothing changes, so Redo still works.
+  that's the unfinished game that's already showing, nothing changes, so Redo still works. But choosing
+  the same made layout with its statues listed in another order loses Redo, though the game is right.
 - If storage is full, play goes on. A game that couldn't be saved lasts until the page is closed or
   reloaded, and its shore then opens at the start, and not at some earlier pull.
 - When a game, a best, the list of made shores or the sound's setting can't be saved, one notice under

@@ -84,6 +84,17 @@ test "choosing the present made shore fetches its kept game, and a new name does
   expect first.texts(css("h1")) == ["Bay"]
 }
 
+test "choosing the present layout with its statues in another order keeps the game, but not Redo" {
+  set_time_limit(120s)
+  tab = open(link_to(cove(), name: "Cove"))
+  pull(tab, "RLL")
+  tab.click("Undo")
+  _ = open(link_to(Layout.of(cove().ring, cove().rocks, cove().pairs.reversed()), name: "Bay"))
+  tab.click("Shores")
+  tab.click(css(".tile strong", text: "Bay"))
+  expect score(tab).starts_with("2 pulls,") and tab.is_disabled("Redo")
+}
+
 test "while storage is full, the list, its bests and its games last as long as the page" {
   set_time_limit(120s)
   tab = open("/")
