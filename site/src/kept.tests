@@ -139,6 +139,23 @@ test "a game that couldn't be saved leaves no older one to come back, and is sav
   expect score(onlooker).starts_with("3 pulls,")
 }
 
+test "a game that couldn't be saved gives way to one that another tab saves later" {
+  set_time_limit(120s)
+  first = open("/?shore=12")
+  first.set_storage_full(true)
+  pull(first, "LRLR")
+  first.set_storage_full(false)
+  choose(first, 12)
+  expect score(first).starts_with("4 pulls,")
+
+  second = open("/?shore=12")
+  expect score(second).starts_with("0 pulls,")
+  pull(second, "L")
+  expect score(first).starts_with("4 pulls,")
+  choose(first, 12)
+  expect score(first).starts_with("1 pull,")
+}
+
 test "going Back finds the game as a later page left it" {
   tab = open("/?shore=12")
   pull(tab, "L")

@@ -12,6 +12,10 @@ import ./scene/camera { Camera }
 import ./scene/field { Field }
 import ./scene/space { Bounds }
 
+// The made shore Cove, whose par is 7.
+pub const cove_query = "made=AQACAQQJDQECBAQWJw5Db3Zl72268367"
+pub const cove_address = "/?{cove_query}"
+
 // Every frame is painted, so the tests get by with a few small ones.
 pub fn open(address: Str, browser: Str = "tab") -> BrowserTab {
   tab = open_tab(address, browser: browser)

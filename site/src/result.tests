@@ -41,6 +41,25 @@ test "on a small phone, the result leaves the ending in sight, and each button c
   expect tab.texts(css("h1")) == ["2. About Face"]
 }
 
+test "the result offers the next shore, except after the last of the twelve and the last of all" {
+  set_time_limit(120s)
+  tab = open("/")
+  for (number, letters, heading, button) in [
+    (12, "LRLRLRLLLLRLRRR", "The last of the twelve", "See all shores"),
+    (998, "LRLRLRLRLLLL", "Their eyes open", "Next shore"),
+    (999, "RRLLLLRLRRRR", "Their eyes open", "See all shores"),
+  ] {
+    tab.visit("/?shore={number}")
+    pull(tab, letters)
+    expect tab.texts(css(".result h2")) == [heading]
+      and tab.texts(css(".result button")) == [button]
+  }
+
+  tab.click("Shores")
+  expect tab.is_visible("3 of 36 stars")
+  expect tab.texts(css(".uncharted button")) == ["998 best 12", "999 best 12"]
+}
+
 fn expect_result_is_in_reach(tab: BrowserTab, width: Int, height: Int) {
   boxes = tab.bounding_boxes(css(".result h2, .result p, .result button, .deck button"))
   for i, box in boxes {

@@ -1,9 +1,7 @@
 import test_tabs { BrowserTab, css, role }
-import ./player { listed, open, pull, score }
+import ./player { cove_address, listed, open, pull, score }
 
 with test_tabs
-
-const cove_address = "/?made=AQACAQQJDQECBAQWJw5Db3Zl72268367"
 
 fn notices(tab: BrowserTab) -> Int {
   tab.count(role(:alert), showing: "Your changes couldn't be saved on this device.")
@@ -34,6 +32,22 @@ test "a notice that's been dismissed comes back for a made shore's best" {
   expect listed(tab) == ["Cove best 7, par 7"]
   tab.reload()
   expect listed(tab) == ["Cove par 7"]
+}
+
+test "a made shore's best that couldn't be saved outlasts another tab's listing, and is saved later" {
+  set_time_limit(120s)
+  first = open(cove_address)
+  first.set_storage_full(true)
+  pull(first, "RLLLRRR")
+  first.set_storage_full(false)
+  second = open(cove_address)
+  expect listed(second) == ["Cove par 7"]
+  expect listed(first) == ["Cove best 7, par 7"] and notices(first) == 1
+
+  first.click("Shores")
+  first.click(css(".tile strong", text: "Cove"))
+  expect score(first).starts_with("0 pulls,") and notices(first) == 0
+  expect listed(second) == ["Cove best 7, par 7"]
 }
 
 // L and R are the ropes, and any other letter is its own key.

@@ -144,6 +144,23 @@ test "a hint leaves the warning in sight" {
   }
 }
 
+test "a hint takes the place of a shared position's notice, unless that's a warning" {
+  set_time_limit(120s)
+  (address, hint) = ("/?p=s8.LRL.736a3fea", "Undo 1 pull to get back on a best route.")
+  tab = open(address)
+  wait(1s)
+  expect message(tab) == "Wedged! No pull can mend this, so undo or start over. {notice}"
+  tab.press("h")
+  expect message(tab) == hint
+
+  tab.visit("/?shore=8")
+  tab.click("Start over")
+  pull(tab, "L")
+  tab.visit(address)
+  tab.press("h")
+  expect message(tab) == "{hint} {warning}"
+}
+
 test "choosing a shared position's shore goes back to the player's own game" {
   set_time_limit(120s)
   tab = open("/?shore=4")
