@@ -3,6 +3,7 @@ import icons { Icon }
 import widgets/dialog { ConfirmDialog }
 import widgets/toasts { ToastList }
 import widgets/tooltips { Tooltips }
+import ./address
 import ./deck { Deck }
 import ./draft
 import ./editor { Editor }
@@ -25,6 +26,14 @@ claim never uses Storage.set except [
   sound.switch,
   draft.save,
 ]
+
+// The address names the shore from the start, so that it can be reloaded or sent to a friend.
+task keep_address_true {
+  restart on play.place, play.is_shared, draft.is_open
+
+  shared = if play.is_shared { address.of_position(play.place, play.game) } else { none }
+  address.show(shared else address.of_shore(play.place), draft.is_open)
+}
 
 type Popup = shores | help
 

@@ -1,8 +1,8 @@
 // The one shore that's being made: its changes, and what the search says of it.
-import router
 import storage
 import worker
 import extra/undo { History }
+import ./address
 import ./play
 import ./rules/design { Design, Name }
 import ./rules/layout { Change, Layout }
@@ -18,7 +18,7 @@ pub live is_unsaved = @saved.has_failed
 
 pub var history = History<Layout>.new(max_steps: Size.max_items())
 
-var is_wanted = router.query("draft") is not none and @design is not none
+var is_wanted = address.asks_for_editor and @design is not none
 pub live is_open = @is_wanted and @design is not none
 
 pub fn open() { @is_wanted = true }

@@ -1,16 +1,14 @@
 // The game in progress, and what the player can do to it.
-import router
 import storage
 import worker
-import ./draft
+import ./address
 import ./kept
 import ./library
 import ./rules/atlas
 import ./rules/dead_end { DeadEnd }
 import ./rules/game { Game, are_all_filled, filling }
 import ./rules/grid { Side }
-import ./rules/link
-import ./rules/place { Made, Place }
+import ./rules/place { Place }
 import ./rules/position { Position }
 import ./rules/progress { Progress }
 import ./rules/search { Hint }
@@ -24,10 +22,15 @@ live saved = storage.slot("progress", Progress(), shows_notice: false)
 pub live progress = @saved.value
 
 // The position whose link opened the page, until the player changes the game or leaves the shore.
-var shared: Position? = position.read(router.query("p") else "")
+var shared: Position? = if address.destination is :position(it) { it } else { none }
 pub live is_shared = @shared is not none
 
-pub var place: Place = place_in_address() else :numbered(@progress.next_shore())
+pub var place: Place = match address.destination {
+  :position(it) => it.place
+  :shore(named) => named
+  :bad_link | :unknown => :numbered(@progress.next_shore())
+}
+
 pub live shore = @place.shore()
 pub var session = @shared?.session else kept_session()
 pub live game = @session.game
@@ -41,11 +44,7 @@ tested claim @game.start == @shore.game.start and @game.platforms == @shore.game
 var stops: Text? = none
 
 // The page was opened by a link that leads nowhere, and the player has done nothing since.
-pub var is_link_refused = if router.query("p") is not none {
-  not @is_shared
-} else {
-  router.query("made") is not none and @place is not :made(_)
-}
+pub var is_link_refused = address.destination is :bad_link
 
 // The player has another game on the shore of the shared position.
 var has_own_game = false
@@ -96,29 +95,6 @@ fn clear_news() {
   @hint = none
   @stops = none
   @is_link_refused = false
-}
-
-fn place_in_address() -> Place? {
-  if router.query("p") is not none { return @shared?.place }
-  if router.query("made") is some(code) { return :made(try Made.from_link(code)) }
-  :numbered(try atlas.Number.of(try router.query("shore")?.to_int()))
-}
-
-// The address names the shore from the start, so that it can be reloaded or sent to a friend.
-task name_shore_in_address {
-  restart on @place, @is_shared, draft.is_open
-
-  if @is_shared and position.write(@place, @game) is some(code) {
-    if draft.is_open { router.replace("?p={code}&draft") } else { router.replace("?p={code}") }
-    return
-  }
-
-  match (@place, draft.is_open) {
-    (:numbered(number), false) => router.replace("?shore={number}")
-    (:numbered(number), true) => router.replace("?shore={number}&draft")
-    (:made(made), false) => router.replace("?made={link.write(made.design())}")
-    (:made(made), true) => router.replace("?made={link.write(made.design())}&draft")
-  }
 }
 
 fn kept_session() -> Session { Session.resumed(@shore.game, kept.pulls(@place)) }

@@ -1,33 +1,32 @@
 // Copies the link to a made shore, or to the position that's being played.
-import browser
 import icons { Icon }
 import widgets/dialog { Dialog }
 import widgets/toasts
+import ./address
 import ./play
-import ./rules/link
 import ./rules/place { Made }
 import ./rules/position
 
-data Link { label: Text, address: Text }
+data Link { label: Text, text: Text }
 
 // The link that the browser wouldn't copy.
 var uncopied: Link? = none
 
-action copy_address(label: Text, query: Text) {
+action copy_address(label: Text, query: Href) {
   restart if running
 
-  address = "{window.origin}{window.location.pathname}?{query}"
-  if await Clipboard.write(address) {
+  text = address.in_full(query)
+  if await Clipboard.write(text) {
     toasts.show("Link copied.", kind: :success, duration: 3s)
   } else {
-    @uncopied = Link { label, address }
+    @uncopied = Link { label, text }
   }
 }
 
 pub fn copy_position() {
   if play.game.pulls.is_empty() { return }
-  if position.write(play.place, play.game) is some(code) {
-    copy_address("The position's link", "p={code}")
+  if address.of_position(play.place, play.game) is some(query) {
+    copy_address("The position's link", query)
   } else {
     toasts.show(
       "This game is too long to send. A link holds up to {position.most_pulls} pulls.",
@@ -46,7 +45,7 @@ pub view CopyPosition(...button) {
 pub view CopyLink(made: read Made?, ...button) {
   <button
     disabled={made is none}
-    on.click={copy_address("The shore's link", "made={link.write((made else return).design())}")}
+    on.click={copy_address("The shore's link", address.of_shore(:made(made else return)))}
     ...
   >
     <Icon name={icons.link}/>"Copy link"
@@ -58,7 +57,7 @@ pub view UncopiedLink() {
     <Dialog aria-label={shown.label} on.close={@uncopied = none}>
       <label>
         "This browser wouldn't copy the link, so copy it from here."
-        <textarea readonly autofocus value={shown.address}></textarea>
+        <textarea readonly autofocus value={shown.text}></textarea>
       </label>
       <button on.click={@uncopied = none}>"Close"</button>
     </Dialog>
