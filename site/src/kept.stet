@@ -9,34 +9,28 @@ import ./saving
 data KeptGame { pulls: List<Side> }
 KeptGame is Json { is_saved = true }
 
-// The games that the browser had no room for, which last as long as this page does.
-var unsaved = Map<Text, List<Side>>()
-
 pub const key_prefix = "game/"
 
 fn key_for(id: Str) -> Text { "{key_prefix}{id}" }
 
 // There are none if no game is kept, or if it can't be read.
+//
+// Storage comes first, unlike in library.stet. A save that fails empties the key, so a game that's
+// there now was saved later by another tab, and the last change is the one that's kept.
 pub fn pulls(place: Place) -> List<Side> {
   key = key_for(place.id())
-  text = Storage.get(:local, key) else return (@unsaved.get(key) else [])
+  text = saving.stored(key) else saving.unsaved(key) else return []
   json.try_decode<KeptGame>(text)?.pulls else []
 }
 
 pub fn save(place: Place, game: Game) {
   key = key_for(place.id())
-  _ = @unsaved.swap_remove(key)
   if game.pulls.is_empty() or game.is_won() {
     saving.write(key, none)
   } else if not saving.write(key, json.encode(KeptGame { pulls: game.pulls })) {
-    @unsaved[key] = game.pulls
-
     // Whatever was kept before is no longer the player's game.
     saving.discard_stale(key)
   }
 }
 
-pub fn forget(id: Str) {
-  _ = @unsaved.swap_remove(key_for(id))
-  saving.write(key_for(id), none)
-}
+pub fn forget(id: Str) { saving.write(key_for(id), none) }

@@ -10,27 +10,22 @@ import ./rules/listing { Listing }
 import ./rules/place { Made, made_id, made_prefix }
 import ./saving
 
-// The listings that the browser had no room for, which last as long as this page does.
-var unsaved = Map<Text, Listing>()
-
-// This page's own comes first. The saved one may still have a better best, from another tab.
+// This page's unsaved one comes first, unlike in kept.stet. A save that fails leaves the older
+// listing in storage, so that its best isn't lost. That may also have a better best, from another
+// tab, so both are given.
 fn listings(id: Str) -> List<Listing> {
-  saved = Storage.get(:local, id).map(text => json.try_decode<Listing>(text)) else none
-  [@unsaved.get(id), saved].filter_map(it => it).filter(it => (it.best else it.par) >= it.par)
-}
-
-fn ids() -> Set<Text> {
-  Set.of(Storage.keys(:local).filter(key => key.starts_with(made_prefix)) + @unsaved.keys())
+  [saving.unsaved(id), saving.stored(id)]
+    .filter_map(text => json.try_decode<Listing>(try text))
+    .filter(it => (it.best else it.par) >= it.par)
 }
 
 fn save(id: Str, listing: Listing, is_best: Bool = false) {
-  _ = @unsaved.swap_remove(id)
-  if not saving.write(id, json.encode(listing), is_best: is_best) { @unsaved[id] = listing }
+  saving.write(id, json.encode(listing), is_best: is_best)
 }
 
 fn next_turn() -> Int {
   var latest = 0
-  for id in ids() {
+  for id in saving.keys(made_prefix) {
     // Only damage could have left a turn that has none after it.
     for listing in listings(id) {
       latest = max(latest, listing.turn.checked_add(1) else continue)
@@ -58,7 +53,6 @@ pub fn record_win(made: Made, game: Game) {
 }
 
 pub fn remove(id: Str) {
-  _ = @unsaved.swap_remove(id)
   saving.write(id, none)
   kept.forget(id)
 }
@@ -68,7 +62,7 @@ pub data Entry { key id: Text, design: Design, listing: Listing }
 // The latest comes first.
 pub fn entries() -> List<Entry> {
   var found = List<Entry>()
-  for id in ids() {
+  for id in saving.keys(made_prefix) {
     listing = listings(id).first() else continue
     design = link.read(listing.code) else continue
     if made_id(design.layout) == id { found.push(Entry { id, design, listing }) }

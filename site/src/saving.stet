@@ -4,6 +4,18 @@
 var failed = Set<Text>()
 var is_dismissed = false
 
+// The texts that the browser had no room for, which last as long as this page does. Another tab may
+// since have stored something under the same key, and it's for the reader to say which counts.
+var unsaved_texts = Map<Text, Text>()
+
+pub fn stored(key: Str) -> Text? { Storage.get(:local, key) }
+pub fn unsaved(key: Str) -> Text? { @unsaved_texts.get(key) }
+
+// Those that have a stored text or an unsaved one.
+pub fn keys(prefix: Str) -> Set<Text> {
+  Set.of((Storage.keys(:local) + @unsaved_texts.keys()).filter(key => key.starts_with(prefix)))
+}
+
 // A slot does its own writing, so whoever changes one reports how that went.
 pub fn report(key: Str, has_failed: Bool, is_best: Bool = false) {
   if has_failed { @failed.add(key) } else { _ = @failed.swap_remove(key) }
@@ -15,6 +27,8 @@ pub fn write(key: Str, text: Str?, is_best: Bool = false) -> ignorable Bool {
   claim after Storage.set(_, _, _) returned false { report(key: key, has_failed: true) called }
 
   is_saved = Storage.set(:local, key, text)
+  _ = @unsaved_texts.swap_remove(key)
+  if not is_saved and text is some(refused) { @unsaved_texts[key] = refused }
   report(key, not is_saved, is_best: is_best)
   is_saved
 }
