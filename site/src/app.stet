@@ -17,13 +17,12 @@ import ./sound
 import ./stage { Stage }
 import ./workbench
 
-// No save goes round the notice. The last three of these change a slot: two report to `saving`, and
-// the editor has its own message for the draft.
+// No save goes round the notice, but for the draft's, which has its own message in the editor.
 claim never uses Storage.set except [
   saving.write,
   saving.discard_stale,
-  play.record_win,
-  sound.switch,
+  saving.set_slot,
+  saving.change_slot,
   draft.save,
 ]
 

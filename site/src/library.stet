@@ -4,7 +4,6 @@
 import json
 import ./kept
 import ./rules/design { Design }
-import ./rules/game { Game }
 import ./rules/link
 import ./rules/listing { Listing }
 import ./rules/place { Made, made_id, made_prefix }
@@ -19,8 +18,9 @@ fn listings(id: Str) -> List<Listing> {
     .filter(it => (it.best else it.par) >= it.par)
 }
 
-fn save(id: Str, listing: Listing, is_best: Bool = false) {
-  saving.write(id, json.encode(listing), is_best: is_best)
+// Returns false if the browser refused.
+pub fn save(made: Made, listing: Listing) -> ignorable Bool {
+  saving.write(made_id(made.puzzle.layout), json.encode(listing))
 }
 
 fn next_turn() -> Int {
@@ -35,21 +35,14 @@ fn next_turn() -> Int {
   latest
 }
 
-pub fn note_opened(made: Made) {
-  id = made_id(made.puzzle.layout)
-  save(id, Listing(made, next_turn(), listings(id)))
+// A shore's listing as it stands, which is a new one if it isn't listed.
+pub fn listing_of(made: Made) -> Listing {
+  earlier = listings(made_id(made.puzzle.layout))
+  Listing(made, earlier.first()?.turn else next_turn(), earlier)
 }
 
-// If another tab has removed the shore meanwhile, this lists it again.
-pub fn record_win(made: Made, game: Game) {
-  proved require game.is_won()
-
-  id = made_id(made.puzzle.layout)
-  earlier = listings(id)
-  var listing = Listing(made, earlier.first()?.turn else next_turn(), earlier)
-  before = listing.best
-  listing.record_win(game)
-  save(id, listing, is_best: listing.best != before)
+pub fn note_opened(made: Made) {
+  save(made, Listing(made, next_turn(), listings(made_id(made.puzzle.layout))))
 }
 
 pub fn remove(id: Str) {

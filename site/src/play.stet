@@ -2,24 +2,19 @@
 import storage
 import worker
 import ./address
+import ./bests
 import ./kept
 import ./library
-import ./rules/atlas
 import ./rules/dead_end { DeadEnd }
 import ./rules/game { Game, are_all_filled, filling }
 import ./rules/grid { Side }
 import ./rules/place { Place }
 import ./rules/position { Position }
-import ./rules/progress { Progress }
 import ./rules/search { Hint }
 import ./rules/session { Session }
-import ./saving
 import ./scene/motion { Motion, Reel }
 import ./sound
 import ./words
-
-live saved = storage.slot("progress", Progress(), shows_notice: false)
-pub live progress = @saved.value
 
 // The position whose link opened the page, until the player changes the game or leaves the shore.
 var shared: Position? = if address.destination is :position(it) { it } else { none }
@@ -28,7 +23,7 @@ pub live is_shared = @shared is not none
 pub var place: Place = match address.destination {
   :position(it) => it.place
   :shore(named) => named
-  :bad_link | :unknown => :numbered(@progress.next_shore())
+  :bad_link | :unknown => :numbered(bests.progress.next_shore())
 }
 
 pub live shore = @place.shore()
@@ -144,7 +139,7 @@ fn must_warn_first() -> Bool {
 // To stay on a shore that's removed would bring its game back at the next pull.
 pub fn remove_made_shore(id: Str) {
   library.remove(id)
-  if @place.id() == id { go_to(:numbered(@progress.next_shore())) }
+  if @place.id() == id { go_to(:numbered(bests.progress.next_shore())) }
 }
 
 // The browser's Back can wake a page just as it was left, though its game is over or has moved on.
@@ -163,19 +158,7 @@ fn keep_change() {
   current = @game
   @shared = none
   kept.save(@place, current)
-  if not current.is_won() { return }
-  match @place {
-    :numbered(number) => record_win(number, current)
-    :made(made) => library.record_win(made, current)
-  }
-}
-
-fn record_win(number: atlas.Number, won: Game) {
-  proved require won.is_won()
-
-  before = @progress.best(number)
-  @saved.change(it => it.record_win(number, won))
-  saving.report("progress", @saved.has_failed, is_best: @progress.best(number) != before)
+  if current.is_won() { bests.record_win(@place, current) }
 }
 
 pub fn pull(side: Side) {

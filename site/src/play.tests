@@ -3,6 +3,7 @@ import json
 import random
 import test_tabs { BrowserTab, css, wait }
 import ./player { link_to_position, message, open, picture, score }
+import ./rules/progress { Progress }
 import ./rules/routes
 import ./rules/session { Model, Step }
 import ./rules/tour

@@ -1,4 +1,6 @@
 // Writes to the browser's storage, and has the page's one notice that a save has failed.
+import json { Json }
+import storage
 
 // The keys whose latest save failed.
 var failed = Set<Text>()
@@ -16,20 +18,37 @@ pub fn keys(prefix: Str) -> Set<Text> {
   Set.of((Storage.keys(:local) + @unsaved_texts.keys()).filter(key => key.starts_with(prefix)))
 }
 
-// A slot does its own writing, so whoever changes one reports how that went.
-pub fn report(key: Str, has_failed: Bool, is_best: Bool = false) {
+fn report(key: Str, has_failed: Bool) {
   if has_failed { @failed.add(key) } else { _ = @failed.swap_remove(key) }
-  if has_failed and is_best { @is_dismissed = false }
+}
+
+pub fn bring_notice_back() { @is_dismissed = false }
+
+// A slot does its own writing, so these two report how that went.
+pub fn set_slot<T: Json + Copy + Owned>(slot: storage.slot<T>, key: Str, value: T) {
+  slot.set(value)
+  report(key, slot.has_failed)
+}
+
+// Returns false if the browser refused.
+pub fn change_slot<T: Json + Copy + Owned>(
+  slot: storage.slot<T>,
+  key: Str,
+  make_change: pure fn(edit T),
+) -> Bool {
+  slot.change(make_change)
+  report(key, slot.has_failed)
+  not slot.has_failed
 }
 
 // Removes the key if there's no text. Returns false if the browser refused.
-pub fn write(key: Str, text: Str?, is_best: Bool = false) -> ignorable Bool {
+pub fn write(key: Str, text: Str?) -> ignorable Bool {
   claim after Storage.set(_, _, _) returned false { report(key: key, has_failed: true) called }
 
   is_saved = Storage.set(:local, key, text)
   _ = @unsaved_texts.swap_remove(key)
   if not is_saved and text is some(refused) { @unsaved_texts[key] = refused }
-  report(key, not is_saved, is_best: is_best)
+  report(key, not is_saved)
   is_saved
 }
 

@@ -2,6 +2,7 @@
 import icons { Icon }
 import storage
 import widgets/dialog { Dialog }
+import ./bests
 import ./draft
 import ./library { Entry }
 import ./play
@@ -26,7 +27,7 @@ pub view Shores(on.close) {
   <Dialog class="shores" aria-label="Shores" on.close={on.close()}>
     <header>
       <h2>"Shores"</h2>
-      <p>"{play.progress.total_stars()} of {3 * tour.count} stars"</p>
+      <p>"{bests.progress.total_stars()} of {3 * tour.count} stars"</p>
       <button class="ghost icon" aria-label="Close" on.click={on.close()}>
         <Icon name={icons.x}/>
       </button>
@@ -60,8 +61,8 @@ view Tile(number: tour.Number, on.choose) {
     <span class="number">"{number}"</span>
     <strong>{@shore.name}</strong>
     <small>
-      <Stars count={play.progress.stars_on(number)}/>
-      if play.progress.best(number) is some(best) { "best {best}, " }
+      <Stars count={bests.progress.stars_on(number)}/>
+      if bests.progress.best(number) is some(best) { "best {best}, " }
       "par {@shore.par}"
     </small>
   </button>
@@ -165,7 +166,7 @@ view MadeTile(entry: Entry, is_present: Bool, on.choose) {
 
 // A shore takes a search to make, so this shows only what's saved, and no par or stars.
 view UnchartedWins(on.choose: atlas.Number) {
-  live wins = play.progress.uncharted_wins()
+  live wins = bests.progress.uncharted_wins()
 
   if not @wins.is_empty() {
     <section class="uncharted">

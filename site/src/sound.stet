@@ -5,16 +5,15 @@ import ./rules/board { Board }
 import ./rules/grid { Side }
 import ./saving
 
-live muted = storage.slot("muted", false, shows_notice: false)
+const muted_key = "muted"
+
+live muted = storage.slot(muted_key, false, shows_notice: false)
 pub live is_on = not @muted.value
 
 // A browser allows sound only after a click or a key press, so this is made for the first note.
 var audio: AudioContext? = none
 
-pub fn switch() {
-  @muted.set(@is_on)
-  saving.report("muted", @muted.has_failed)
-}
+pub fn switch() { saving.set_slot(@muted, muted_key, @is_on) }
 
 // Each statue that turned lands with a thud, which is deeper for a wider one. A stopped one knocks.
 pub fn land(board: Board, side: Side) {
