@@ -1,5 +1,6 @@
 // The controls under the picture.
 import icons { Icon }
+import ./animation
 import ./draft
 import ./play
 import ./result { Result }
@@ -11,7 +12,7 @@ import ./share { CopyLink, CopyPosition }
 pub var hovered_rope: Side? = none
 
 pub view Deck(on.browse) {
-  live has_result = play.game.is_won() and not play.reel.is_playing()
+  live has_result = play.game.is_won() and not animation.reel.is_playing()
 
   // A short window scrolls, and the warning mustn't be left out of sight.
   task show_warning {

@@ -2,18 +2,17 @@
 import storage
 import worker
 import ./address
+import ./animation
 import ./bests
 import ./kept
 import ./library
 import ./rules/dead_end { DeadEnd }
-import ./rules/game { Game, are_all_filled, filling }
+import ./rules/game { filling }
 import ./rules/grid { Side }
 import ./rules/place { Place }
 import ./rules/position { Position }
 import ./rules/search { Hint }
 import ./rules/session { Session }
-import ./scene/motion { Motion, Reel }
-import ./sound
 import ./words
 
 // The position whose link opened the page, until the player changes the game or leaves the shore.
@@ -29,7 +28,6 @@ pub var place: Place = match address.destination {
 pub live shore = @place.shore()
 pub var session = @shared?.session else kept_session()
 pub live game = @session.game
-pub var reel = Reel()
 pub var hint: Hint? = none
 
 // The game is always one of the shore that's named, whose par and best it's judged by.
@@ -98,7 +96,7 @@ pub fn go_to(take destination: Place) {
   @place = destination
   @session = kept_session()
   @shared = none
-  @reel = Reel()
+  animation.stop()
   clear_news()
   list_if_made()
 }
@@ -168,7 +166,7 @@ pub fn pull(side: Side) {
   if @game.pulls != before.pulls { keep_change() }
   clear_news()
   @stops = words.stops(before.board, side)
-  show(Motion { board: before.board, side })
+  animation.show_pull(before, side)
 }
 
 pub fn undo() {
@@ -177,7 +175,7 @@ pub fn undo() {
   keep_change()
   clear_news()
   if advised is some(:undo(pulls)) and pulls > 1 { @hint = :undo(pulls - 1) }
-  show_change_from(before)
+  animation.show_change(before, @game)
 }
 
 pub fn redo() {
@@ -185,13 +183,13 @@ pub fn redo() {
   if not @session.redo() { return }
   keep_change()
   clear_news()
-  show_change_from(before)
+  animation.show_change(before, @game)
 }
 
 pub fn start_over() {
   if must_warn_first() or not @session.start_over() { return }
   keep_change()
-  @reel = Reel()
+  animation.stop()
   clear_news()
 }
 
@@ -200,38 +198,4 @@ pub fn ask_for_hint() {
   if current.is_won() { return }
   @is_link_refused = false
   @hint = search.hint(current, @shore.par)
-}
-
-// A change of one pull is played, forward or backward. Any other is shown at once.
-fn show_change_from(before: Game) {
-  if @game.pulls.last() is some(side) and @game.pulls == before.pulls + [side] {
-    show(Motion { board: before.board, side })
-  } else if before.pulls.last() is some(side) and before.pulls == @game.pulls + [side] {
-    show(Motion { board: @game.board, side, is_backward: true })
-  } else {
-    @reel = Reel()
-  }
-}
-
-pub fn wants_stillness() -> Bool { Window.matches_media("(prefers-reduced-motion: reduce)") }
-
-fn show(take motion: Motion) {
-  if wants_stillness() { sound_landing(motion) } else { @reel.add(motion) }
-}
-
-fn sound_landing(motion: Motion) {
-  if motion.is_backward { return }
-  sound.land(motion.board, motion.side)
-  if are_all_filled(@game.platforms, motion.board.pulled(motion.side).statues) { sound.celebrate() }
-}
-
-task play_reel {
-  run while @reel.is_playing()
-
-  var last_frame = await Window.next_frame()
-  loop {
-    now = await Window.next_frame()
-    if @reel.advance((now - last_frame) / 1000.0) is some(landed) { sound_landing(landed) }
-    last_frame = now
-  }
 }

@@ -1,6 +1,7 @@
 // The canvas, and the loop that paints it.
 import browser
 import page
+import ./animation
 import ./deck
 import ./draft
 import ./hand
@@ -48,7 +49,7 @@ fn first_of(ropes: [Side?]) -> Side? { ropes.filter_map(rope => rope).first() }
 pub fn switch_view() { @is_overhead = not @is_overhead }
 
 fn swing_view(seconds: F64) {
-  step = if play.wants_stillness() { 1.0 } else { seconds / 0.45 }
+  step = if animation.wants_stillness() { 1.0 } else { seconds / 0.45 }
   @overhead = (@overhead + (if @is_overhead { step } else { -step })).clamp(0.0, 1.0)
 }
 
@@ -63,7 +64,7 @@ pub fn ground_under(event: PointerEvent) -> Vector {
 
 // The marks aren't shown while the statues move, so they can't be pressed then either.
 fn rope_at(place: Vector) -> Side? {
-  if play.reel.is_playing() or play.game.is_won() { return none }
+  if animation.reel.is_playing() or play.game.is_won() { return none }
   preview.rope_at(play.game.board, place)
 }
 
@@ -71,7 +72,7 @@ fn rope_at(place: Vector) -> Side? {
 const idle_frame_ms = 40.0
 
 fn is_idle() -> Bool {
-  not play.reel.is_playing() and @overhead == (if @is_overhead { 1.0 } else { 0.0 })
+  not animation.reel.is_playing() and @overhead == (if @is_overhead { 1.0 } else { 0.0 })
 }
 
 fn keep_painting(canvas: HTMLCanvasElement) {
@@ -84,11 +85,11 @@ fn keep_painting(canvas: HTMLCanvasElement) {
     last_frame = now
 
     camera = camera_for(F64(canvas.client_width), F64(canvas.client_height))
-    seconds = if play.wants_stillness() { 0.0 } else { now / 1000.0 }
+    seconds = if animation.wants_stillness() { 0.0 } else { now / 1000.0 }
     frame = if draft.is_open {
       Frame { game: @subject.start, motion: none, focus: none, seconds, sketch: hand.sketch }
     } else {
-      Frame { game: play.game, motion: play.reel.current(), focus: @focus, seconds }
+      Frame { game: play.game, motion: animation.reel.current(), focus: @focus, seconds }
     }
 
     easel.paint(@field, camera, color.palette(@subject.daylight), frame)
