@@ -12,6 +12,7 @@ import ./keys
 import ./play
 import ./saving { UnsavedNotice }
 import ./share { UncopiedLink }
+import ./shared_position
 import ./shores { Shores }
 import ./sound
 import ./stage { Stage }
@@ -28,9 +29,9 @@ claim never uses Storage.set except [
 
 // The address names the shore from the start, so that it can be reloaded or sent to a friend.
 task keep_address_true {
-  restart on play.place, play.is_shared, draft.is_open
+  restart on play.place, shared_position.is_showing, draft.is_open
 
-  shared = if play.is_shared { address.of_position(play.place, play.game) } else { none }
+  shared = if shared_position.is_showing { address.of_position(play.place, play.game) } else { none }
   address.show(shared else address.of_shore(play.place), draft.is_open)
 }
 

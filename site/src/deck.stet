@@ -7,6 +7,7 @@ import ./result { Result }
 import ./rules/grid { Side }
 import ./rules/place { Made, made_id }
 import ./share { CopyLink, CopyPosition }
+import ./shared_position
 
 // The rope whose button the pointer is over.
 pub var hovered_rope: Side? = none
@@ -16,7 +17,7 @@ pub view Deck(on.browse) {
 
   // A short window scrolls, and the warning mustn't be left out of sight.
   task show_warning {
-    run while play.is_warning
+    run while shared_position.is_warning
 
     Window.scroll_into_view(if @has_result { "shared-note" } else { "message" })
   }
@@ -26,7 +27,7 @@ pub view Deck(on.browse) {
     <p
       id="message"
       role="status"
-      class.is-hint={play.hint is not none or play.is_link_refused or play.is_shared}
+      class.is-hint={play.hint is not none or play.is_link_refused or shared_position.is_showing}
       class.sr-only={@has_result}
     >
       {play.message}

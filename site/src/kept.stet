@@ -4,6 +4,7 @@ import json { Json }
 import ./rules/game { Game }
 import ./rules/grid { Side }
 import ./rules/place { Place }
+import ./rules/session { Session }
 import ./saving
 
 data KeptGame { pulls: List<Side> }
@@ -22,6 +23,9 @@ pub fn pulls(place: Place) -> List<Side> {
   text = saving.stored(key) else saving.unsaved(key) else return []
   json.try_decode<KeptGame>(text)?.pulls else []
 }
+
+// `fresh` is the shore's start, which can take a search to make.
+pub fn session(place: Place, fresh: Game) -> Session { Session.resumed(fresh, pulls(place)) }
 
 pub fn save(place: Place, game: Game) {
   key = key_for(place.id())

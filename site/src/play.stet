@@ -1,5 +1,4 @@
 // The game in progress, and what the player can do to it.
-import storage
 import worker
 import ./address
 import ./animation
@@ -10,14 +9,10 @@ import ./rules/dead_end { DeadEnd }
 import ./rules/game { filling }
 import ./rules/grid { Side }
 import ./rules/place { Place }
-import ./rules/position { Position }
 import ./rules/search { Hint }
 import ./rules/session { Session }
+import ./shared_position
 import ./words
-
-// The position whose link opened the page, until the player changes the game or leaves the shore.
-var shared: Position? = if address.destination is :position(it) { it } else { none }
-pub live is_shared = @shared is not none
 
 pub var place: Place = match address.destination {
   :position(it) => it.place
@@ -26,12 +21,15 @@ pub var place: Place = match address.destination {
 }
 
 pub live shore = @place.shore()
-pub var session = @shared?.session else kept_session()
+pub var session = if address.destination is :position(it) { it.session } else { kept_session() }
 pub live game = @session.game
 pub var hint: Hint? = none
 
 // The game is always one of the shore that's named, whose par and best it's judged by.
 tested claim @game.start == @shore.game.start and @game.platforms == @shore.game.platforms
+
+// Redo relies on this.
+tested claim not (shared_position.is_showing and @session.can_redo())
 
 // Who the last pull stopped, if that was the last thing that the player did.
 var stops: Text? = none
@@ -39,18 +37,13 @@ var stops: Text? = none
 // The page was opened by a link that leads nowhere, and the player has done nothing since.
 pub var is_link_refused = address.destination is :bad_link
 
-// The player has another game on the shore of the shared position.
-var has_own_game = false
-pub live is_warning = @is_shared and @has_own_game
-live other_tabs = storage.watch(kept.key_prefix, on.outside_change: look_for_own_game())
-
 // The last one that was found, which the player may have left since.
 var last_dead_end: DeadEnd? = none
 
 live is_wedged = @game.is_wedged() or (@last_dead_end is some(found) and found.traps(@game))
 pub live filled_count = @game.platforms.count(it => filling(it, @game.board.statues) == :filled)
 pub live advised_rope: Side? = if @hint is some(:pull(side, _)) { side } else { none }
-pub live shared_note: Text? = if @is_shared { words.shared(@has_own_game) } else { none }
+pub live shared_note: Text? = if shared_position.is_showing { words.shared(shared_position.is_warning) } else { none }
 pub live message = latest_news() else @shore.advice
 
 fn latest_news() -> Text? {
@@ -59,7 +52,7 @@ fn latest_news() -> Text? {
   }
 
   // A hint takes the place of everything but the warning.
-  note = if @hint is none or @is_warning { @shared_note } else { none }
+  note = if @hint is none or shared_position.is_warning { @shared_note } else { none }
   news = (news_of_game() + [note]).filter_map(line => line)
   if news.is_empty() { none } else { news.join(" ") }
 }
@@ -90,12 +83,12 @@ fn clear_news() {
   @is_link_refused = false
 }
 
-fn kept_session() -> Session { Session.resumed(@shore.game, kept.pulls(@place)) }
+fn kept_session() -> Session { kept.session(@place, @shore.game) }
 
 pub fn go_to(take destination: Place) {
   @place = destination
   @session = kept_session()
-  @shared = none
+  shared_position.leave()
   animation.stop()
   clear_news()
   list_if_made()
@@ -113,25 +106,9 @@ fn list_if_made() {
   if @place is :made(made) { library.note_opened(made) }
 }
 
-task list_first_shore { list_if_made() }
-
-// Only looking at a friend's position mustn't cost the player a game of their own.
-task keep_shared_position {
-  if @is_shared and kept_session().game.pulls.is_empty() { kept.save(@place, @game) }
-  look_for_own_game()
-}
-
-fn look_for_own_game() {
-  own = if @is_shared { kept_session().game.pulls } else { [] }
-  @has_own_game = not own.is_empty() and own != @game.pulls
-}
-
-// This tab may not yet have heard of a game that another has kept. A change that would replace it
-// then only brings up the warning.
-fn must_warn_first() -> Bool {
-  if @is_warning { return false }
-  look_for_own_game()
-  @is_warning
+task arrive {
+  list_if_made()
+  shared_position.arrive()
 }
 
 // To stay on a shore that's removed would bring its game back at the next pull.
@@ -143,7 +120,7 @@ pub fn remove_made_shore(id: Str) {
 // The browser's Back can wake a page just as it was left, though its game is over or has moved on.
 // A shared position stays as its link has it, whatever is kept.
 task catch_up_on_return {
-  run while not @is_shared
+  run while not shared_position.is_showing
 
   loop {
     await Window.wait_for(["pageshow"])
@@ -154,13 +131,13 @@ task catch_up_on_return {
 // Any change to the game makes it the player's own, and so is any win that the change leads to.
 fn keep_change() {
   current = @game
-  @shared = none
+  shared_position.leave()
   kept.save(@place, current)
   if current.is_won() { bests.record_win(@place, current) }
 }
 
 pub fn pull(side: Side) {
-  if @game.is_won() or must_warn_first() { return }
+  if @game.is_won() or shared_position.must_warn_first() { return }
   before = @game
   @session.pull(side)
   if @game.pulls != before.pulls { keep_change() }
@@ -171,13 +148,15 @@ pub fn pull(side: Side) {
 
 pub fn undo() {
   (before, advised) = (@game, @hint)
-  if must_warn_first() or not @session.undo() { return }
+  if shared_position.must_warn_first() or not @session.undo() { return }
   keep_change()
   clear_news()
   if advised is some(:undo(pulls)) and pulls > 1 { @hint = :undo(pulls - 1) }
   animation.show_change(before, @game)
 }
 
+// This alone needn't warn first. A shared position opens with nothing to redo, and the Undo that
+// would give it something has already made the game the player's own.
 pub fn redo() {
   before = @game
   if not @session.redo() { return }
@@ -187,7 +166,7 @@ pub fn redo() {
 }
 
 pub fn start_over() {
-  if must_warn_first() or not @session.start_over() { return }
+  if shared_position.must_warn_first() or not @session.start_over() { return }
   keep_change()
   animation.stop()
   clear_news()
