@@ -31,7 +31,12 @@ claim never uses Storage.set except [
 task keep_address_true {
   restart on play.place, shared_position.is_showing, draft.is_open
 
-  shared = if shared_position.is_showing { address.of_position(play.place, play.game) } else { none }
+  shared = if shared_position.is_showing {
+    address.of_position(play.place, play.game)
+  } else {
+    none
+  }
+
   address.show(shared else address.of_shore(play.place), draft.is_open)
 }
 

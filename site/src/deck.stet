@@ -2,6 +2,7 @@
 import icons { Icon }
 import ./animation
 import ./draft
+import ./message
 import ./play
 import ./result { Result }
 import ./rules/grid { Side }
@@ -27,10 +28,10 @@ pub view Deck(on.browse) {
     <p
       id="message"
       role="status"
-      class.is-hint={play.hint is not none or play.is_link_refused or shared_position.is_showing}
+      class.is-hint={message.is_highlighted}
       class.sr-only={@has_result}
     >
-      {play.message}
+      {message.text}
     </p>
     if @has_result { <Result on.browse={on.browse()}/> }
     <div class="tools">

@@ -1,18 +1,16 @@
 // The game in progress, and what the player can do to it.
-import worker
 import ./address
 import ./animation
 import ./bests
 import ./kept
 import ./library
-import ./rules/dead_end { DeadEnd }
+import ./rules/board { Board }
 import ./rules/game { filling }
 import ./rules/grid { Side }
 import ./rules/place { Place }
 import ./rules/search { Hint }
 import ./rules/session { Session }
 import ./shared_position
-import ./words
 
 pub var place: Place = match address.destination {
   :position(it) => it.place
@@ -23,7 +21,7 @@ pub var place: Place = match address.destination {
 pub live shore = @place.shore()
 pub var session = if address.destination is :position(it) { it.session } else { kept_session() }
 pub live game = @session.game
-pub var hint: Hint? = none
+pub live filled_count = @game.platforms.count(it => filling(it, @game.board.statues) == :filled)
 
 // The game is always one of the shore that's named, whose par and best it's judged by.
 tested claim @game.start == @shore.game.start and @game.platforms == @shore.game.platforms
@@ -31,57 +29,12 @@ tested claim @game.start == @shore.game.start and @game.platforms == @shore.game
 // Redo relies on this.
 tested claim not (shared_position.is_showing and @session.can_redo())
 
-// Who the last pull stopped, if that was the last thing that the player did.
-var stops: Text? = none
+// What has just happened, where the game alone doesn't show it. It lasts until the next thing does.
+pub type News = bad_link | hint(Hint) | pulled(from: Board, side: Side)
 
-// The page was opened by a link that leads nowhere, and the player has done nothing since.
-pub var is_link_refused = address.destination is :bad_link
-
-// The last one that was found, which the player may have left since.
-var last_dead_end: DeadEnd? = none
-
-live is_wedged = @game.is_wedged() or (@last_dead_end is some(found) and found.traps(@game))
-pub live filled_count = @game.platforms.count(it => filling(it, @game.board.statues) == :filled)
+pub var news: News? = if address.destination is :bad_link { :bad_link } else { none }
+pub live hint: Hint? = if @news is some(:hint(given)) { given } else { none }
 pub live advised_rope: Side? = if @hint is some(:pull(side, _)) { side } else { none }
-pub live shared_note: Text? = if shared_position.is_showing { words.shared(shared_position.is_warning) } else { none }
-pub live message = latest_news() else @shore.advice
-
-fn latest_news() -> Text? {
-  if @is_link_refused {
-    return "That link is cut short, damaged, or not a shore that can be played. Here's another shore."
-  }
-
-  // A hint takes the place of everything but the warning.
-  note = if @hint is none or shared_position.is_warning { @shared_note } else { none }
-  news = (news_of_game() + [note]).filter_map(line => line)
-  if news.is_empty() { none } else { news.join(" ") }
-}
-
-fn news_of_game() -> List<Text?> {
-  if @hint is some(hint) { return [words.hint(hint)] }
-  if @game.is_won() { return ["Every statue is home, and facing inland."] }
-  if @is_wedged {
-    return ["Wedged! No pull can mend this, so undo or start over."]
-  }
-
-  [@stops, words.wrong_way(@game)]
-}
-
-// The search can take longer than a frame, so it's left to a worker, unless none can be loaded.
-task look_for_dead_end {
-  run while not @is_wedged and not @game.is_won()
-  restart on @game
-
-  current = @game
-  verdict = await worker.run(() => DeadEnd.of(current)) else DeadEnd.of(current)
-  if verdict is some(found) { @last_dead_end = found }
-}
-
-fn clear_news() {
-  @hint = none
-  @stops = none
-  @is_link_refused = false
-}
 
 fn kept_session() -> Session { kept.session(@place, @shore.game) }
 
@@ -90,7 +43,7 @@ pub fn go_to(take destination: Place) {
   @session = kept_session()
   shared_position.leave()
   animation.stop()
-  clear_news()
+  @news = none
   list_if_made()
 }
 
@@ -141,17 +94,15 @@ pub fn pull(side: Side) {
   before = @game
   @session.pull(side)
   if @game.pulls != before.pulls { keep_change() }
-  clear_news()
-  @stops = words.stops(before.board, side)
+  @news = :pulled(before.board, side)
   animation.show_pull(before, side)
 }
 
 pub fn undo() {
-  (before, advised) = (@game, @hint)
+  before = @game
   if shared_position.must_warn_first() or not @session.undo() { return }
   keep_change()
-  clear_news()
-  if advised is some(:undo(pulls)) and pulls > 1 { @hint = :undo(pulls - 1) }
+  @news = if @hint is some(:undo(pulls)) and pulls > 1 { :hint(:undo(pulls - 1)) } else { none }
   animation.show_change(before, @game)
 }
 
@@ -161,7 +112,7 @@ pub fn redo() {
   before = @game
   if not @session.redo() { return }
   keep_change()
-  clear_news()
+  @news = none
   animation.show_change(before, @game)
 }
 
@@ -169,12 +120,11 @@ pub fn start_over() {
   if shared_position.must_warn_first() or not @session.start_over() { return }
   keep_change()
   animation.stop()
-  clear_news()
+  @news = none
 }
 
 pub fn ask_for_hint() {
   current = @game
   if current.is_won() { return }
-  @is_link_refused = false
-  @hint = search.hint(current, @shore.par)
+  @news = :hint(search.hint(current, @shore.par))
 }

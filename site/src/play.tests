@@ -7,6 +7,7 @@ import ./rules/progress { Progress }
 import ./rules/routes
 import ./rules/session { Model, Step }
 import ./rules/tour
+import ./words
 
 with test_tabs
 

@@ -1,4 +1,5 @@
 // The card that takes the message's place once every statue is home.
+import ./message
 import ./play
 import ./rules/atlas
 import ./rules/progress
@@ -26,7 +27,7 @@ pub view Result(on.browse) {
           "Home in {@pulls.with_noun("pull", "pulls")}. It can be done in {play.shore.par}."
         }
       </p>
-      if play.shared_note is some(note) { <p id="shared-note" class="shared">{note}</p> }
+      if message.shared_note is some(note) { <p id="shared-note" class="shared">{note}</p> }
     </div>
     <div class="row">
       if @excess > 0 {

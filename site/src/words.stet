@@ -7,6 +7,12 @@ import ./rules/search { Hint }
 import ./rules/statue { Statue, Width }
 import ./scene/figure
 
+pub const bad_link =
+  "That link is cut short, damaged, or not a shore that can be played. Here's another shore."
+
+pub const won = "Every statue is home, and facing inland."
+pub const wedged = "Wedged! No pull can mend this, so undo or start over."
+
 // Names a statue, as "the Elder", or as "a Child" where there are two.
 fn mention(statue: Statue, board: Board) -> Text {
   is_twin = board.statues.count(other => other.width == statue.width) > 1
