@@ -283,7 +283,7 @@ without loading it. Touch was only emulated, and nobody has listened to the soun
   statue.stet and board.stet.
   session.stet adds undo and redo to a game, dead_end.stet notices one that's lost, and proofs/ has the
   lemmas about the searches. For made shores, start with layout.stet, and go on to puzzle.stet,
-  placing.stet and link.stet. position.stet has the link to a position.
+  placing.stet and link.stet. position_link.stet has the link to a position.
 - site/src/scene/ paints a frame on the 2D canvas. picture.stet puts the parts together.
 - site/src/play.stet holds the game in progress, kept.stet saves it, and library.stet saves the list of
   made shores. Both write through saving.stet, which has the notice. draft.stet holds the shore that's

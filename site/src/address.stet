@@ -1,6 +1,6 @@
 // The page's address, which only this file reads or spells. It has three forms:
 //
-//   ?p=CODE     a shared position, whose code is in rules/position.stet
+//   ?p=CODE     a shared position, whose code is in rules/position_link.stet
 //   ?made=CODE  a made shore, whose code is in rules/link.stet
 //   ?shore=77   a numbered shore
 //
@@ -12,18 +12,21 @@ import ./rules/atlas
 import ./rules/game { Game }
 import ./rules/link
 import ./rules/place { Made, Place }
-import ./rules/position { Position }
+import ./rules/position_link { SharedPosition }
 
 // A bad link is a code that can't be read or played. Any other address that names no shore is
 // unknown.
-pub type Destination = position(Position) | shore(Place) | bad_link | unknown
+pub type Destination = position(SharedPosition) | shore(Place) | bad_link | unknown
 
 // What the address asked for when the page opened.
 pub var destination = read_destination()
 pub var asks_for_editor = router.query("draft") is not none
 
 fn read_destination() -> Destination {
-  if router.query("p") is some(code) { return :position(position.read(code) else return :bad_link) }
+  if router.query("p") is some(code) {
+    return :position(position_link.read(code) else return :bad_link)
+  }
+
   if router.query("made") is some(code) {
     return :shore(:made(Made.from_link(code) else return :bad_link))
   }
@@ -34,7 +37,7 @@ fn read_destination() -> Destination {
 
 // It's none if the game has no pulls, or too many.
 pub fn of_position(place: Place, game: Game) -> Href? {
-  code = try position.write(place, game)
+  code = try position_link.write(place, game)
   "?p={code}"
 }
 

@@ -4,7 +4,7 @@ import ./draft
 import ./hand { Tool }
 import ./rules/design { Design, cut_to_fit, longest_name }
 import ./rules/layout { Layout, Piece }
-import ./rules/puzzle { Par, most_pulls }
+import ./rules/puzzle { Par, highest_made_par }
 import ./saving { UnsavedNotice }
 import ./scene/figure
 import ./share { CopyLink }
@@ -129,7 +129,7 @@ view ParRequest() {
     <legend>"Ask for a par"</legend>
     <div class="buttons request">
       <select aria-label="Par to ask for" value={edit @wanted_par}>
-        for par in 1..=most_pulls { <option value="{par}">"Par {par}"</option> }
+        for par in 1..=highest_made_par { <option value="{par}">"Par {par}"</option> }
       </select>
       <button on.click={hand.ask_for_par(@wanted_par)}>
         <Icon name={icons.wand_sparkles}/>"Place the platforms"
@@ -163,7 +163,7 @@ view Verdict() {
     none => ("Finding the par…", "")
     some(:playable(found)) => ("Par {found.par}", "ready to play")
     some(:already_won) => ("No par", "It's already won.")
-    some(:no_route) => ("No par", "No route of up to {most_pulls} pulls wins.")
+    some(:no_route) => ("No par", "No route of up to {highest_made_par} pulls wins.")
   }
 
   <p class="score" role="status"><strong>{@lines.0}</strong><span>{@lines.1}</span></p>

@@ -4,7 +4,7 @@ import ./rules/atlas
 import ./rules/design { Design, Name }
 import ./rules/layout { Layout }
 import ./rules/link
-import ./rules/position
+import ./rules/position_link
 import ./rules/ring { Ring }
 import ./rules/routes
 import ./rules/tour
@@ -31,7 +31,7 @@ pub fn link_to(layout: Layout, name: Name = "") -> Text {
 pub fn link_to_position(number: atlas.Number, letters: Str) -> Text {
   var game = atlas.shore(number).game
   for side in routes.pulls(letters) { expect game.pull(side) }
-  "/?p={position.write(:numbered(number), game) else panic("that game can't be sent")}"
+  "/?p={position_link.write(:numbered(number), game) else panic("that game can't be sent")}"
 }
 
 // Clicks the ropes that some letters stand for, and waits until the statues are still.

@@ -5,7 +5,7 @@ import widgets/toasts
 import ./address
 import ./play
 import ./rules/place { Made }
-import ./rules/position
+import ./rules/position_link
 
 data Link { label: Text, text: Text }
 
@@ -29,7 +29,7 @@ pub fn copy_position() {
     copy_address("The position's link", query)
   } else {
     toasts.show(
-      "This game is too long to send. A link holds up to {position.most_pulls} pulls.",
+      "This game is too long to send. A link holds up to {position_link.longest_game} pulls.",
       kind: :warning,
     )
   }

@@ -5,9 +5,9 @@ import ./address
 import ./kept
 import ./rules/game { Game }
 import ./rules/grid { Side }
-import ./rules/position { Position }
+import ./rules/position_link { SharedPosition }
 
-var showing: Position? = if address.destination is :position(it) { it } else { none }
+var showing: SharedPosition? = if address.destination is :position(it) { it } else { none }
 pub live is_showing = @showing is not none
 
 // Playing on would replace a different game that's kept on the same shore.
@@ -15,7 +15,7 @@ pub var is_warning = false
 live other_tabs = storage.watch(kept.key_prefix, on.outside_change: look_for_own_game())
 
 // There are none unless the player has an unfinished game on the position's shore.
-fn own_pulls(shared: Position) -> List<Side> {
+fn own_pulls(shared: SharedPosition) -> List<Side> {
   fresh = Game(shared.session.game.start, shared.session.game.platforms)
   kept.session(shared.place, fresh).game.pulls
 }

@@ -87,13 +87,13 @@ pub fn picture(game: Game) -> Text {
   lines.join(" ")
 }
 
-fn whereabouts(statue: Statue) -> Text { "with its left corner at {position(statue.left)}" }
+fn whereabouts(statue: Statue) -> Text { "with its left corner at {row_and_column(statue.left)}" }
 
-fn position(point: Point) -> Text { "row {point.row()}, column {point.column()}" }
+fn row_and_column(point: Point) -> Text { "row {point.row()}, column {point.column()}" }
 
 // The editor's picture in words, which has the rocks too.
 pub fn layout(shown: Layout) -> Text {
-  rocks = shown.rocks.map(rock => "A rock is at {position(rock)}.")
+  rocks = shown.rocks.map(rock => "A rock is at {row_and_column(rock)}.")
   ([picture(shown.game())] + rocks).join(" ")
 }
 
@@ -103,7 +103,9 @@ pub fn spot(point: Point, shown: Layout) -> Text {
   statues = shown.statues().filter(it => it.covers(point)).map(it => piece(:statue, it.width))
   platforms = shown.platforms().filter(it => it.covers(point)).map(it => piece(:platform, it.width))
   there = if shown.rocks.has(point) { "a rock" } else { (statues + platforms).join(", on ") }
-  sentence(if there.is_empty() { position(point) } else { "{position(point)}: {there}" })
+  sentence(
+    if there.is_empty() { row_and_column(point) } else { "{row_and_column(point)}: {there}" }
+  )
 }
 
 fn piece(kind: Kind, width: Width) -> Text {

@@ -32,8 +32,8 @@ const pairs: List<[Width; 2]> = [[2, 1], [2, 1], [2, 1], [1, 1], [2, 2]]
 
 const rows = 8
 const columns = 19
-const fewest_pulls = 8
-const most_pulls = 12
+const lowest_uncharted_par = 8
+const highest_uncharted_par = 12
 
 // Scatters rocks and statues, and looks for somewhere by the sea that the statues can be walked to.
 // The search finds the nearest positions first, so the route to that place gives its par.
@@ -48,7 +48,7 @@ fn uncharted(number: Number) -> Shore {
   loop {
     ground = scatter_rocks(edit rng)
     board = Board.of(ground, widths.map(width => place_statue(edit rng, width))) else continue
-    visits = search.explore(board, most_pulls)
+    visits = search.explore(board, highest_uncharted_par)
     end = visits.last_where(visit => is_good_ending(visit, board)) else continue
     platforms = platforms_under(end.board)
 
@@ -87,7 +87,7 @@ fn is_good_ending(visit: Visit, start: Board) -> Bool {
     every statue in visit.board.statues { statue.facing == inland }
   }
 
-  visit.route.size >= fewest_pulls and visit.board.statues.all(statue => {
+  visit.route.size >= lowest_uncharted_par and visit.board.statues.all(statue => {
     is_covered = statue.footprint().any(point => start.statues.any(it => it.covers(point)))
     statue.facing == inland and statue.left.r <= statue.width + 2 and not is_covered
   })

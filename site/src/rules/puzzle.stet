@@ -3,9 +3,9 @@ import ./game { is_fewest, can_win_within, are_all_filled }
 import ./layout { Layout }
 import ./search
 
-pub const most_pulls = 16
+pub const highest_made_par = 16
 
-pub type Par = Int where 1 <= it <= most_pulls
+pub type Par = Int where 1 <= it <= highest_made_par
 
 // A layout that can be played. Only the search makes one, so none comes from a link or from
 // storage.
@@ -20,7 +20,7 @@ pub fn judge(layout: Layout) -> Verdict {
   claim (result is :already_won) == are_all_filled(layout.platforms(), layout.statues())
   claim (result is :no_route) == not can_win_within(layout.board(), layout.platforms(), 16)
 
-  route =
-    search.shortest_route(layout.board(), layout.platforms(), most_pulls) else return :no_route
+  route = search.shortest_route(layout.board(), layout.platforms(), highest_made_par)
+    else return :no_route
   if route.is_empty() { :already_won } else { :playable(Puzzle { layout, par: route.size }) }
 }

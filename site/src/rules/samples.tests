@@ -1,4 +1,4 @@
-// Layouts for tests to start from, most of which are the ones in the ticket's cases.
+// Layouts for tests to start from: some whose pars are known, and others that are drawn at random.
 import random { Rng }
 import ./atlas
 import ./grid { Facing, Point, Side }

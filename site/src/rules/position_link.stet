@@ -1,5 +1,5 @@
 // Writes a game in progress as the code in a link, and reads one back. People keep their links, so
-// position.tests pins the format.
+// position_link.tests pins the format.
 //
 // The code has three parts, with dots between them:
 // - "s" and a shore's number, or "m" and the code of a made shore's own link
@@ -12,22 +12,23 @@ import ./link
 import ./place { Made, Place }
 import ./session { Session }
 
-pub const most_pulls = 200
+// The most pulls that a link holds.
+pub const longest_game = 200
 
-pub data Position { place: Place, session: Session }
+pub data SharedPosition { place: Place, session: Session }
 
 // Returns none if the game has no pulls, or too many.
 pub fn write(place: Place, game: Game) -> Text? {
   claim (result is none) == (game.pulls.is_empty() or game.pulls.size > 200)
   claim if result is some(code) { ends_after_second_dot(code) }
 
-  if not 1 <= game.pulls.size <= most_pulls { return none }
+  if not 1 <= game.pulls.size <= longest_game { return none }
   body = "{write_place(place)}.{write_pulls(game.pulls)}"
   "{body}.{link.checksum(body)}"
 }
 
 // Returns none if the code is cut short or altered, or isn't that of a game that can be sent.
-pub fn read(code: Str) -> Position? {
+pub fn read(code: Str) -> SharedPosition? {
   // However a link was made, it can only bring a game that was played from its shore's own start.
   claim if result is some(it) {
     is_same_puzzle(it.session.game, it.place.shore().game)
@@ -42,9 +43,9 @@ pub fn read(code: Str) -> Position? {
   if ending != link.checksum(body) { return none }
   (shore, some(letters)) = body.cut_last('.') else return none
   pulls = try read_pulls(letters)
-  if not 1 <= pulls.size <= most_pulls { return none }
+  if not 1 <= pulls.size <= longest_game { return none }
   place = try read_place(shore)
-  Position { place, session: try Session.replayed(place.shore().game, pulls) }
+  SharedPosition { place, session: try Session.replayed(place.shore().game, pulls) }
 }
 
 // A shared position is exactly the one that was copied: the same shore, statues and pulls.
