@@ -1,4 +1,5 @@
 @import "stet/look";
+@import "./header.css";
 
 @palette { color: #e0a030; gray: warm }
 
@@ -18,7 +19,6 @@
 
 /* In a window that's too short for the field to be read, the page scrolls. */
 .game {
-  --least-header-height: 3.5rem;
   --least-field-height: 7.5rem;
 
   display: grid;
@@ -31,69 +31,6 @@
 .stage { position: relative; padding-bottom: var(--least-field-height) }
 .picture, .picture canvas { position: absolute; width: 100%; height: 100%; touch-action: manipulation }
 .picture.is-over-mark { cursor: pointer }
-
-.workbench, .workbench canvas { touch-action: none; user-select: none }
-.workbench { cursor: crosshair }
-.workbench:focus-visible { outline: none }
-.workbench:focus-visible::after { content: ""; position: absolute; inset: 0; border: 2px solid var(--gold); pointer-events: none }
-
-.whereabouts {
-  position: absolute;
-  inset: auto auto 0.4rem 50%;
-  width: max-content;
-  max-width: 96%;
-  margin: 0;
-  padding: 0.1rem 0.7rem;
-  translate: -50%;
-  border-radius: var(--radius);
-  background: var(--scrim);
-  font-size: 0.85rem;
-  pointer-events: none;
-}
-
-.whereabouts:empty { padding: 0 }
-
-/* src/stage.stet measures the header, and fits the field under it, however tall it turns out. */
-.stage > header {
-  position: relative;
-  isolation: isolate;
-  display: flex;
-  align-items: center;
-  gap: 0.75rem;
-  min-height: var(--least-header-height);
-  padding: 0.5rem 1.25rem 0;
-  text-shadow: 0 1px 3px rgb(10 20 40 / 0.6);
-  pointer-events: none;
-}
-
-.stage > header::before {
-  content: "";
-  position: absolute;
-  inset: 0 0 -2rem;
-  z-index: -1;
-  background: radial-gradient(28rem 5.5rem at 0 0, var(--scrim), transparent),
-    radial-gradient(34rem 5.5rem at 100% 0, var(--scrim), transparent);
-}
-
-/* The header's shading reaches over the field, so only its words and buttons take a press. */
-.stage > header > * { pointer-events: auto }
-
-.stage hgroup { display: block; margin-inline-end: auto; min-width: 0 }
-.stage h1 { margin: 0; font-size: 1.7rem; line-height: 1.15; white-space: nowrap }
-
-.named h1 { white-space: pre-wrap; overflow-wrap: anywhere }
-
-.stage hgroup p {
-  margin: 0;
-  color: inherit;
-  font-size: 0.72rem;
-  font-weight: 600;
-  letter-spacing: 0.12em;
-  text-transform: uppercase;
-}
-
-.score { display: grid; margin: 0; font-size: 0.875rem; line-height: 1.2; text-align: end; white-space: nowrap }
-.score strong { font: 700 1.35rem/1.15 var(--font-heading) }
 
 .deck {
   --rope-width: clamp(7.5rem, 18vw, 14rem);
@@ -148,21 +85,6 @@ dialog.confirm { overflow-wrap: anywhere }
 /* In its usual corner, a toast would cover a rope's button. */
 .toasts { --toasts-inset: 6.5rem 1rem auto auto }
 
-.stage nav { display: flex; gap: 0.35rem; margin-inline-start: 0.5rem }
-
-.stage nav button {
-  border: 0;
-  background: rgb(20 26 48 / 0.5);
-  color: var(--cream);
-}
-
-.stage nav button:hover { background: rgb(20 26 48 / 0.75) }
-.stage nav [aria-pressed="true"] { color: var(--gold) }
-
-@media (pointer: coarse) {
-  .stage nav button { min-width: 44px }
-}
-
 /* Between the ropes, the tools would need a second row, which a phone on its side has no room for. */
 @media (width < 820px) {
   .deck { grid-template-areas: "left message right" "tools tools tools" }
@@ -175,8 +97,6 @@ dialog.confirm { overflow-wrap: anywhere }
 }
 
 @media (width < 900px), (height < 480px) {
-  .stage h1 { font-size: 1.4rem }
-  .score strong { font-size: 1.1rem }
   .deck { column-gap: 0.6rem; padding: 0.4rem 0.75rem }
   .deck [role="status"] { font-size: 0.92rem }
   .tools { gap: 0 }
@@ -185,19 +105,12 @@ dialog.confirm { overflow-wrap: anywhere }
 }
 
 @media (540px <= width < 620px) {
-  .stage > header { gap: 0.5rem; padding-inline: 0.75rem }
-  .stage h1 { font-size: 1.2rem }
   .deck { --rope-width: 5.75rem }
   .rope svg { display: none }
 }
 
 @media (width < 540px) {
-  .game { --least-header-height: 5.875rem; --least-field-height: 9.125rem }
-  .stage > header { flex-wrap: wrap; gap: 0.15rem 0.5rem; padding: 0.3rem 0.75rem 0 }
-  .stage > header::before { background: linear-gradient(var(--scrim) 30%, transparent) }
-  .stage nav { gap: 0.2rem; margin: 0 }
-  .stage hgroup { flex: 1 0 100% }
-  .score { margin-inline-end: auto; text-align: start }
+  .game { --least-field-height: 9.125rem }
 
   .deck {
     grid-template: "message message" minmax(3.9rem, auto) "left right" auto "tools tools" auto / 1fr 1fr;
@@ -206,23 +119,6 @@ dialog.confirm { overflow-wrap: anywhere }
 
   /* That's the height of the message, the ropes and the gap between them. */
   .deck.has-result { grid-template: "message" minmax(8.4rem, auto) "tools" auto / minmax(0, 1fr) }
-}
-
-/* This lets the score share a row with four buttons that are large enough for a finger. */
-@media (width < 360px) {
-  .stage > header { column-gap: 0.2rem; padding-inline: 0.5rem }
-  .stage nav { gap: 0.1rem }
-  .score { font-size: 0.8rem }
-}
-
-/* A long name takes two small lines, in the room that the game's title and one large line had. */
-@media (width < 1300px) {
-  .is-long p { display: none }
-  .stage .is-long h1 { font-size: clamp(0.8rem, 2.4vw, 1.3rem) }
-}
-
-@media (width < 540px) {
-  .stage .is-long h1 { font-size: 1.05rem }
 }
 
 /* The editor's controls stand beside its picture wherever there's more room there than under it. */

@@ -1,28 +1,5 @@
 /* The picture stays taller than it's wide on an upright phone, where the camera then comes closest. */
-.stage { container-type: inline-size; min-height: min(102vw, 60dvh) }
-
-.name { flex: 0 1 26rem; min-width: 0; margin-inline-end: auto }
-
-.name h1 {
-  font: 600 0.72rem/1.3 var(--font-sans);
-  letter-spacing: 0.12em;
-  text-transform: uppercase;
-}
-
-.name input {
-  width: 100%;
-  height: 2rem;
-  min-height: 0;
-  padding: 0 0.5rem;
-  border-color: rgb(255 255 255 / 0.4);
-  border-radius: 8px;
-  background: rgb(20 26 48 / 0.5);
-  color: var(--cream);
-  font: 700 1.2rem var(--font-heading);
-}
-
-.name input::placeholder { color: rgb(251 243 226 / 0.75) }
-.score span { min-height: 1.2em }
+.stage { min-height: min(102vw, 60dvh) }
 
 .panel { display: flex; flex-direction: column; gap: 0.45rem; padding: 0.5rem 0.75rem }
 .panel > * { flex: none }
@@ -57,17 +34,6 @@ legend { position: absolute; clip-path: inset(50%) }
 /* A message never needs more than its room, so the picture doesn't move under a finger. */
 @media (width < 380px) {
   .message { min-height: 4.05em }
-}
-
-@container (width < 540px) {
-  .stage > header { flex-wrap: wrap; gap: 0.2rem 0.4rem; min-height: 5.875rem; padding: 0.3rem 0.75rem 0 }
-  .name { flex-basis: 100% }
-  .score { flex: 1 1 0; min-width: 0; font-size: 0.8rem; text-align: start }
-}
-
-/* The longest verdict's two lines always have their room, so the picture doesn't move as it comes. */
-@container (width < 380px) {
-  .score span { min-height: 2.4em; white-space: normal }
 }
 
 @media (orientation: landscape) and (width >= 540px) {
