@@ -29,8 +29,7 @@ pub fn link_to(layout: Layout, name: Name = "") -> Text {
 }
 
 pub fn link_to_position(number: atlas.Number, letters: Str) -> Text {
-  var game = atlas.shore(number).game
-  for side in routes.pulls(letters) { expect game.pull(side) }
+  game = routes.played(atlas.shore(number).game, letters)
   "/?p={position_link.write(:numbered(number), game) else panic("that game can't be sent")}"
 }
 

@@ -211,7 +211,7 @@ test "all along a route, each letter, outline and peg can be seen, whoever stand
   view = open_shore(number, each(false, true), pixel_ratio: 2.0)
   view.tab.set_reduced_motion(true)
   var position = tour.shore(number).game.board
-  for side in routes.best_route(number) {
+  for side in routes.pulls(routes.best(number)) {
     view.expect_marks_and_pegs(position)
     view.tab.press(side.name)
     position = position.pulled(side)

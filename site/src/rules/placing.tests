@@ -17,9 +17,7 @@ test "the twins have no placing of par 6, one of par 7, and two of par 8" {
 
   seven = moved(twins, 7)
   expect homes(seven) == Set.of([at(3, 15), at(4, 6)]) and next(seven, 7) is :no_other
-  var game = seven.game()
-  for side in routes.pulls("LRRLLLL") { game.pull(side) }
-  expect game.is_won()
+  expect routes.played(seven.game(), "LRRLLLL").is_won()
 
   first = moved(seven, 8)
   second = moved(first, 8)

@@ -1,5 +1,5 @@
 import ./puzzle
-import ./routes
+import ./routes { played, tried }
 import ./samples { cove }
 import ./tour
 
@@ -8,14 +8,8 @@ fn made_cove() -> Place {
   :made(Made { name: "Cove", daylight: :morning, puzzle: found })
 }
 
-fn played(place: Place, pulls: [Side]) -> Game {
-  var game = place.shore().game
-  for side in pulls { game.pull(side) }
-  game
-}
-
 fn code_for(place: Place, letters: Str) -> Text? {
-  write(place, played(place, routes.pulls(letters)))
+  write(place, played(place.shore().game, letters))
 }
 
 const twelve_code = "s12.LRLR.e68e5a1d"
@@ -34,7 +28,7 @@ test "any game comes back from its link, and Undo takes its pulls back one at a 
   pulls: List<Side>,
 ) {
   place: Place = if number is some(charted) { :numbered(charted) } else { made_cove() }
-  game = played(place, pulls)
+  game = tried(place.shore().game, pulls)
   code = write(place, game)
   expect (code is none) == (game.pulls.is_empty() or game.pulls.size > 200)
 

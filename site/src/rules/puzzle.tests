@@ -1,16 +1,10 @@
 import ./layout { Pair, Piece }
-import ./routes
+import ./routes { played }
 import ./samples { at, copy_of, cove, three_children }
 import ./tour
 
 fn par_of(layout: Layout) -> Int? {
   if judge(layout) is :playable(puzzle) { Int(puzzle.par) } else { none }
-}
-
-fn wins(layout: Layout, letters: Str) -> Bool {
-  var game = layout.game()
-  for side in routes.pulls(letters) { expect game.pull(side) }
-  game.is_won()
 }
 
 test "a copy has its shore's par" {
@@ -20,15 +14,15 @@ test "a copy has its shore's par" {
 
 test "a rock more or less changes the par" {
   cleared = copy_of(3).changed(:switch_rock(at(5, 5)))
-  expect par_of(cleared) == 16 and wins(cleared, "LLLRRRRLLLLRLLLR")
-  expect par_of(cove()) == 7 and wins(cove(), "RLLLRRR")
+  expect par_of(cleared) == 16 and played(cleared.game(), "LLLRRRRLLLLRLLLR").is_won()
+  expect par_of(cove()) == 7 and played(cove().game(), "RLLLRRR").is_won()
   expect par_of(cove().changed(:switch_rock(at(4, 2)))) == 10
 }
 
 test "three Children on the largest field have a par of 16, in whatever order they're listed" {
   set_time_limit(120s)
   layout = three_children(order: each([0, 1, 2], [2, 0, 1]))
-  expect par_of(layout) == 16 and wins(layout, "LLLRLRRRLLLRRRRR")
+  expect par_of(layout) == 16 and played(layout.game(), "LLLRLRRRLLLRRRRR").is_won()
 }
 
 test "a layout that takes 17 pulls has no par, and nor has one that's already won" {

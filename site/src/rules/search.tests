@@ -1,13 +1,8 @@
 import random
 import ./atlas
+import ./routes { played, tried }
 import ./shore { Shore }
 import ./tour
-
-fn after(shore: Shore, pulls: [Side]) -> Game {
-  var game = shore.game
-  for side in pulls { game.pull(side) }
-  game
-}
 
 // Tries every sequence of pulls, and remembers nothing.
 fn some_pulls_win(game: Game, pulls: Int) -> Bool {
@@ -30,10 +25,10 @@ fn check_route(take game: Game) {
 }
 
 fn check_hints(shore: Shore, pulls: [Side]) {
-  var game = after(shore, pulls)
+  var game = tried(shore.game, pulls)
   if game.is_won() { return }
   if hint(game, shore.par) is :undo(count) {
-    game = after(shore, game.pulls[..game.pulls.size - count])
+    game = tried(shore.game, game.pulls[..game.pulls.size - count])
     expect hint(game, shore.par) is :pull(_, left) and game.pulls.size + left == shore.par
   }
 
@@ -51,7 +46,7 @@ fn two_stones() -> Shore { tour.shore(5) }
 type FewPulls = List<Side> where it.size <= 12
 
 test "the route that's found wins, and none is shorter" (pulls: FewPulls) {
-  check_route(after(two_stones(), pulls))
+  check_route(tried(two_stones().game, pulls))
 }
 
 test "following the hints wins from anywhere" (pulls: FewPulls) { check_hints(two_stones(), pulls) }
@@ -64,7 +59,7 @@ test "routes and hints are right on every kind of shore, before par and past it"
     shore = atlas.shore(number)
     for count in 0..=shore.par + 3 {
       pulls = List.filled_by(count, _ => Side.all[rng.below(2)])
-      check_route(after(shore, pulls))
+      check_route(tried(shore.game, pulls))
       check_hints(shore, pulls)
     }
   }
@@ -80,14 +75,14 @@ test "trying every sequence of pulls gives the same par" {
 }
 
 test "a hint gives the next pull of a best route, or says how far back that was lost" {
-  expect hint(after(two_stones(), []), 7) == :pull(:left, 7)
-  expect hint(after(two_stones(), [:left]), 7) == :pull(:right, 6)
-  expect hint(after(two_stones(), [:right]), 7) == :undo(1)
-  expect hint(after(two_stones(), [:left, :right, :right, :right]), 7) == :undo(2)
+  expect hint(two_stones().game, 7) == :pull(:left, 7)
+  expect hint(played(two_stones().game, "L"), 7) == :pull(:right, 6)
+  expect hint(played(two_stones().game, "R"), 7) == :undo(1)
+  expect hint(played(two_stones().game, "LRRR"), 7) == :undo(2)
 }
 
 test "a player who has lost par is led on from six pulls out, but not from seven" {
-  (near, far) = (after(two_stones(), [:right, :left]), after(two_stones(), [:right, :right]))
+  (near, far) = (played(two_stones().game, "RL"), played(two_stones().game, "RR"))
   expect some_pulls_win(near, 6) and hint(near, 7) is :pull(_, 6)
   expect some_pulls_win(far, 7) and hint(far, 7) == :undo(2)
 }

@@ -6,9 +6,9 @@ expect plans.size == count
 
 test "every shore is won in par, and in no fewer pulls" {
   for number in 1..=count {
-    var game = shore(number).game
-    expect search.shortest_route(game.board, game.platforms, par(number) - 1) is none
-    for side in routes.best_route(number) { expect game.pull(side) }
+    start = shore(number).game
+    expect search.shortest_route(start.board, start.platforms, par(number) - 1) is none
+    game = routes.played(start, routes.best(number))
     expect game.is_won() and game.pulls.size == par(number)
     expect game.board.statues.all(statue => statue.facing == inland)
   }
