@@ -1,7 +1,7 @@
 // The header lies on the picture, so these see that it's clear of all that's played with.
-import test_tabs { BrowserTab, css, open_blank_tab, wait }
+import test_tabs { BrowserTab, css, wait }
 import ./maker { make }
-import ./player { camera_on, field_of, link_to, score }
+import ./player { Device, camera_on, field_of, link_to, open, score }
 import ./rules/atlas
 import ./rules/design { Name }
 import ./rules/routes
@@ -10,14 +10,7 @@ import ./scene/space { Vector }
 
 with test_tabs
 
-fn open_on_device(address: Str, has_touch: Bool = true) -> BrowserTab {
-  tab = open_blank_tab()
-  if has_touch { tab.add_touch_screen() }
-  tab.set_frame_rate(4)
-  tab.set_reduced_motion(true)
-  tab.visit(address)
-  tab
-}
+const touch_screen = Device { has_touch: true, wants_stillness: true }
 
 // The header ends above the ring's rocks, and above the tallest statue on the row nearest the sea.
 fn expect_header_is_clear(tab: BrowserTab, number: atlas.Number, is_overhead: Bool) {
@@ -47,7 +40,7 @@ test "on a narrow phone, the header is clear of the field, and each of its butto
   set_time_limit(120s)
   (number, address) =
     each((77, "/?shore=77"), (12, link_to(copy_of(12), name: "The Long Way Round by the Bays")))
-  tab = open_on_device(address)
+  tab = open(address, device: touch_screen)
   for side in routes.pulls("LLRRLLRRRR") { tab.press(side.name) }
   expect number != 77 or score(tab).starts_with("10 pulls,")
   for (width, height) in [(320, 480), (320, 568), (360, 560), (360, 640)] {
@@ -88,7 +81,7 @@ fn expect_header_is_clear_in_any_window(tab: BrowserTab, number: atlas.Number, i
 test "on any touch screen, a numbered shore's header is clear of the field, whatever the count" {
   set_time_limit(300s)
   (number, pulls, is_overhead) = each((971, 0, false), (971, 0, true), (4, 1000, true))
-  tab = open_on_device("/?shore={number}")
+  tab = open("/?shore={number}", device: touch_screen)
   tab.store(:local, "game/{number}", "\{\"pulls\":[{List.filled(pulls, `"right"`).join(",")}]}")
   tab.reload()
   expect score(tab).starts_with(pulls.with_noun("pull", "pulls"))
@@ -99,12 +92,16 @@ test "on any touch screen, a numbered shore's header is clear of the field, what
 test "on any touch screen, a made shore's header is clear of the field, whatever its name" {
   set_time_limit(300s)
   name: Name = each("W".repeat(10), "WWWWWWW WWWWWWWWWWWWWW WWWWWWW", "‱".repeat(30))
-  expect_header_is_clear_in_any_window(open_on_device(link_to(copy_of(12), name: name)), 12, true)
+  expect_header_is_clear_in_any_window(
+    open(link_to(copy_of(12), name: name), device: touch_screen),
+    12,
+    true,
+  )
 }
 
 test "on any touch screen, the editor's header is clear of the field" {
   set_time_limit(300s)
-  maker = make(open_on_device("/?shore=12"), 12)
+  maker = make(open("/?shore=12", device: touch_screen), 12)
   maker.switch_rock(3, 3)
   expect maker.par().starts_with("No route")
   expect_header_is_clear_in_any_window(maker.tab, 12, true)
@@ -112,7 +109,7 @@ test "on any touch screen, the editor's header is clear of the field" {
 
 test "the picture stays still under a finger, whatever the editor says of the par" {
   set_time_limit(120s)
-  maker = make(open_on_device("/?shore=12"), 12)
+  maker = make(open("/?shore=12", device: touch_screen), 12)
   maker.switch_rock(3, 3)
   for (width, height) in [(320, 568), (360, 640), (390, 800), (540, 320), (568, 320), (900, 640)] {
     maker.tab.resize(width, height)

@@ -1,20 +1,11 @@
 // Sending a position and opening Shores at 390 by 800, by touch alone.
-import test_tabs { BrowserTab, css, open_blank_tab, role, wait }
+import test_tabs { BrowserTab, css, role, wait }
 import ./maker { Maker }
-import ./player { camera_on, field_of, link_to, message, picture, score }
+import ./player { Device, camera_on, field_of, link_to, message, open, phone, picture, score }
 import ./rules/routes
 import ./rules/samples { cove }
 
 with test_tabs
-
-fn open_phone(address: Str, browser: Str = "tab", has_touch: Bool = true) -> BrowserTab {
-  tab = open_blank_tab(browser: browser)
-  if has_touch { tab.add_touch_screen() }
-  tab.resize(390, 800)
-  tab.set_frame_rate(4)
-  tab.visit(address)
-  tab
-}
 
 fn tap_ropes(tab: BrowserTab, letters: Str) {
   for side in routes.pulls(letters) { tab.tap("Pull {side.name}") }
@@ -45,7 +36,7 @@ fn send(tab: BrowserTab, button: Str, browser: Str) -> BrowserTab {
   expect_nothing_is_cut_off(tab)
   tab.tap(button)
   (_, some(query)) = (tab.copied() else "").cut('?') else panic("no link was copied")
-  friend = open_phone("/?{query}", browser: browser)
+  friend = open("/?{query}", device: phone, browser: browser)
   wait(1s)
   expect_nothing_is_cut_off(friend)
   friend
@@ -53,7 +44,7 @@ fn send(tab: BrowserTab, button: Str, browser: Str) -> BrowserTab {
 
 test "a position on a numbered shore is sent and won" {
   set_time_limit(120s)
-  tab = open_phone("/?shore=1")
+  tab = open("/?shore=1", device: phone)
   tap_ropes(tab, "LRL")
   friend = send(tab, "Copy position", "friend")
   expect picture(friend) == picture(tab) and message(friend) == "This is a shared position."
@@ -67,7 +58,7 @@ test "a position on a numbered shore is sent and won" {
 
 test "a shore is made, and a position on it is sent" {
   set_time_limit(120s)
-  tab = open_phone("/?shore=1")
+  tab = open("/?shore=1", device: phone)
   maker = Maker { tab, number: 1 }
   for button in ["Shores", "Make a shore", "Rocks"] { tab.tap(button) }
   rock = maker.pixel(2, 12)
@@ -88,7 +79,8 @@ test "a shore is made, and a position on it is sent" {
 test "Shores opens with the ways to other shores in sight, and the present one's tile too" {
   set_time_limit(120s)
   is_veteran = each(false, true)
-  tab = open_phone(if is_veteran { link_to(cove()) } else { "/" }, has_touch: each(false, true))
+  device = Device { ..phone, has_touch: each(false, true) }
+  tab = open(if is_veteran { link_to(cove()) } else { "/" }, device: device)
   if is_veteran {
     bests = List.filled_by(12, i => "[{i + 1},100]").join(",")
     tab.store(:local, "progress", "\{\"fewest_pulls\":[{bests}]}")

@@ -2,7 +2,7 @@
 import json
 import random
 import test_tabs { BrowserTab, css, wait }
-import ./player { link_to_position, message, open, picture, score }
+import ./player { Device, link_to_position, message, open, picture, score }
 import ./rules/progress { Progress }
 import ./rules/routes
 import ./rules/session { Model, Step }
@@ -21,8 +21,7 @@ data Mirror {
 }
 
 fn open_mirror(first: tour.Number) -> Mirror {
-  tab = open("/?shore={first}")
-  tab.set_reduced_motion(true)
+  tab = open("/?shore={first}", device: Device { wants_stillness: true })
   Mirror { tab, model: Model(first) }
 }
 

@@ -1,5 +1,5 @@
 // What the page tests do and read, as a player would.
-import test_tabs { BrowserTab, css, open_tab, wait }
+import test_tabs { BrowserTab, css, open_blank_tab, wait }
 import ./rules/atlas
 import ./rules/design { Design, Name }
 import ./rules/layout { Layout }
@@ -16,11 +16,26 @@ import ./scene/space { Bounds }
 pub const cove_query = "made=AQACAQQJDQECBAQWJw5Db3Zl72268367"
 pub const cove_address = "/?{cove_query}"
 
-// Every frame is painted, so the tests get by with a few small ones.
-pub fn open(address: Str, browser: Str = "tab") -> BrowserTab {
-  tab = open_tab(address, browser: browser)
-  tab.resize(700, 500)
-  tab.set_frame_rate(4)
+// Every frame is painted, so most tests get by with a few small ones.
+pub data Device {
+  width: Int = 700,
+  height: Int = 500,
+  pixel_ratio: F64 = 1.0,
+  frame_rate: Int = 4,
+  has_touch: Bool = false,
+  wants_stillness: Bool = false,
+}
+
+pub const phone = Device { width: 390, height: 800, has_touch: true }
+
+// Tabs share their storage, unless they name different browsers.
+pub fn open(address: Str, device: Device = Device {}, browser: Str = "tab") -> BrowserTab {
+  tab = open_blank_tab(browser: browser)
+  if device.has_touch { tab.add_touch_screen() }
+  if device.wants_stillness { tab.set_reduced_motion(true) }
+  tab.resize(device.width, device.height, pixel_ratio: device.pixel_ratio)
+  tab.set_frame_rate(device.frame_rate)
+  tab.visit(address)
   tab
 }
 

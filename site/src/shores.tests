@@ -1,5 +1,5 @@
 import random
-import test_tabs { BrowserTab, css, open_blank_tab, open_tab, role, wait }
+import test_tabs { BrowserTab, css, open_blank_tab, role, wait }
 import ./player { message, open, picture, pull, score }
 import ./rules/routes
 import ./words
@@ -82,7 +82,7 @@ test "a reload while trying for par stays on the shore that the page opened on" 
 // The friend has won nothing, so only the address can lead them to a later shore.
 fn expect_address_leads_back(tab: BrowserTab, heading: Str) {
   expect tab.texts(css("h1")) == [heading]
-  friend = open_tab(tab.address(), browser: "friend")
+  friend = open(tab.address(), browser: "friend")
   expect friend.texts(css("h1")) == [heading]
   friend.close()
 }
@@ -155,7 +155,7 @@ test "an uncharted shore can be won by its hints, and its address leads a friend
   tab.click("Shores")
   tab.click("Sail to an uncharted shore")
   expect message(tab).starts_with("This shore is uncharted")
-  friend = open_tab(tab.address(), browser: "friend")
+  friend = open(tab.address(), browser: "friend")
   expect picture(friend) == picture(tab) and friend.texts(css("h1")) == tab.texts(css("h1"))
   friend.close()
 

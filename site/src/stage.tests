@@ -1,6 +1,6 @@
 // These read the canvas back. The places in them are worked out by hand from the shores' maps.
-import test_tabs { BoundingBox, BrowserTab, TestColor, css, open_blank_tab, open_tab, wait }
-import ./player { camera_on, field_of, pull, score }
+import test_tabs { BoundingBox, BrowserTab, TestColor, css, wait }
+import ./player { Device, camera_on, field_of, open, pull, score }
 import ./rules/atlas
 import ./rules/board { Board }
 import ./rules/routes
@@ -11,16 +11,12 @@ with test_tabs
 
 data Viewer { tab: BrowserTab, camera: Camera }
 
-fn open_shore(
-  number: atlas.Number,
-  is_overhead: Bool,
-  width: Int = 1000,
-  height: Int = 700,
-  pixel_ratio: F64 = 1.0,
-) -> Viewer {
-  tab = open_tab("/?shore={number}")
-  tab.resize(width, height, pixel_ratio: pixel_ratio)
-  tab.set_frame_rate(10)
+// These tests need a larger picture than most, and more frames.
+const desktop = Device { width: 1000, height: 700, frame_rate: 10 }
+const upright = Device { ..desktop, width: 390, height: 800 }
+
+fn look_at(number: atlas.Number, is_overhead: Bool, device: Device = desktop) -> Viewer {
+  tab = open("/?shore={number}", device: device)
   if is_overhead { tab.click("View from above") }
   wait(700ms)
   Viewer { tab, camera: camera_on(tab, field_of(number).bounds, is_overhead) }
@@ -50,7 +46,7 @@ fn Viewer.click(self, column: F64, row: F64) {
 }
 
 test "the pivot's peg stays on its grid point all through a pull, and the other peg strides" {
-  view = open_shore(1, true)
+  view = look_at(1, true)
   expect view.rope_color(9.0, 1.0) == Side.left and view.rope_color(7.0, 3.0) == Side.right
   view.tab.click("Pull right")
   for _ in 0..8 {
@@ -65,7 +61,7 @@ test "the pivot's peg stays on its grid point all through a pull, and the other 
 }
 
 test "rocks, open ground and platforms are drawn where the map has them" {
-  view = open_shore(5, true)
+  view = look_at(5, true)
 
   // This is beside its cross.
   expect view.color(4.0, 4.0).r < 150 and view.color(9.35, 5.0).r < 150
@@ -74,19 +70,19 @@ test "rocks, open ground and platforms are drawn where the map has them" {
 }
 
 test "a platform's curb turns gold once it's filled" {
-  view = open_shore(1, false)
+  view = look_at(1, false)
   expect view.color(18.1, 4.05).r < 120
   pull(view.tab, "LRLRR")
   expect view.color(18.1, 4.05) == TestColor { r: 255, g: 211, b: 77, a: 255 }
 }
 
 test "a cross in the rope's color marks the rock that a pull would meet" {
-  view = open_shore(5, true)
+  view = look_at(5, true)
   expect view.rope_color(8.6, 5.0) == Side.left and view.rope_color(3.6, 4.0) is none
 }
 
 test "each landing mark has its rope's color, and pointing at a rope shades its swing" {
-  view = open_shore(1, true)
+  view = look_at(1, true)
   expect view.rope_color(12.6, 1.15, z: 0.0) == Side.left
   expect view.rope_color(9.0, 4.7, z: 0.0) == Side.right
 
@@ -98,13 +94,13 @@ test "each landing mark has its rope's color, and pointing at a rope shades its 
 }
 
 test "a landing that a rock blocks isn't shown as a place to go" {
-  view = open_shore(5, true)
+  view = look_at(5, true)
   expect view.rope_color(8.0, 5.7, z: 0.0) is none
     and view.rope_color(4.4, 2.15, z: 0.0) == Side.right
 }
 
 test "the rocks are painted afresh for the next shore, though its field is the same size" {
-  view = open_shore(4, true)
+  view = look_at(4, true)
   expect view.color(0.0, 4.0).r < 150
   view.tab.click("Shores")
   view.tab.click(css(".tile strong", text: "Two Stones"))
@@ -113,7 +109,7 @@ test "the rocks are painted afresh for the next shore, though its field is the s
 }
 
 test "a statue's eyes open only on its platform" {
-  view = open_shore(1, false)
+  view = look_at(1, false)
   pull(view.tab, "R")
   expect view.color(9.2, 4.0, z: 1.76).r < 120
   view.tab.click("Start over")
@@ -122,7 +118,7 @@ test "a statue's eyes open only on its platform" {
 }
 
 test "pressing a landing mark makes its pull, once, and pressing bare ground does nothing" {
-  view = open_shore(1, false)
+  view = look_at(1, false)
   view.click(16.0, 1.0)
   expect score(view.tab).starts_with("0 pulls,")
   view.click(9.0, 3.7)
@@ -132,7 +128,7 @@ test "pressing a landing mark makes its pull, once, and pressing bare ground doe
 }
 
 test "pressing the tip of a mark pulls its rope, though it's inside the other rope's outline" {
-  view = open_shore(10, true)
+  view = look_at(10, true)
   view.tab.set_reduced_motion(true)
   for key in ["right", "right", "left"] { view.tab.press(key) }
   wait(200ms)
@@ -157,17 +153,17 @@ fn Viewer.shows_letter(self, center: Pixel, side: Side) -> Bool {
 }
 
 test "the Elder's R shows through it at the start of shore 12" {
-  view = open_shore(12, false, width: 1280, height: 800)
+  view = look_at(12, false, device: Device { ..desktop, width: 1280, height: 800 })
   expect view.shows_letter(view.pixel(13.0, 5.0), :right)
 }
 
 test "the Child's L shows through it at the start of shore 77, on a phone" {
-  view = open_shore(77, false, width: 390, height: 800)
+  view = look_at(77, false, device: upright)
   expect view.shows_letter(view.pixel(15.0, 3.67), :left)
 }
 
 test "both statues show both pegs at the start of shore 1" {
-  view = open_shore(1, false)
+  view = look_at(1, false)
   expect view.rope_color(1.0, 1.0) == Side.left and view.rope_color(0.0, 2.0) == Side.right
   expect view.rope_color(9.0, 1.0) == Side.left and view.rope_color(7.0, 3.0) == Side.right
 }
@@ -208,7 +204,7 @@ fn Viewer.expect_marks_and_pegs(self, board: Board) {
 test "all along a route, each letter, outline and peg can be seen, whoever stands in front of it" {
   set_time_limit(120s)
   number: tour.Number = each(1, 7, 8, 10, 12)
-  view = open_shore(number, each(false, true), pixel_ratio: 2.0)
+  view = look_at(number, each(false, true), device: Device { ..desktop, pixel_ratio: 2.0 })
   view.tab.set_reduced_motion(true)
   var position = tour.shore(number).game.board
   for side in routes.pulls(routes.best(number)) {
@@ -246,10 +242,7 @@ test "in any window, the field is large enough to read, and nothing covers it or
   set_time_limit(300s)
   (number, is_from_above) = each((3, false), (12, false), (12, true))
   bounds = field_of(number).bounds
-  tab = open_blank_tab()
-  if each(false, true) { tab.add_touch_screen() }
-  tab.visit("/?shore={number}")
-  tab.set_frame_rate(4)
+  tab = open("/?shore={number}", device: Device { has_touch: each(false, true) })
   if is_from_above { tab.press("v") }
   for width in [320, 390, 480, 539, 540, 568, 619, 620, 760, 900] {
     for height in [256, 320, 480, 640] {
@@ -273,7 +266,7 @@ fn Viewer.letter_height(self, center: Pixel, side: Side) -> F64 {
 test "on an upright phone, the ring's rocks are whole, and the Child's letters are 11 pixels" {
   set_time_limit(120s)
   (number, side, column, row) = each((12, Side.right, 23.0, 4.33), (77, :left, 15.0, 3.67))
-  view = open_shore(number, each(false, true), width: 390, height: 800, pixel_ratio: 2.0)
+  view = look_at(number, each(false, true), device: Device { ..upright, pixel_ratio: 2.0 })
   for rock in field_of(number).edge_rocks {
     for corner in rock.solid.faces.flat_map(face => face.corners) {
       Pixel { x, y } = view.camera.project(corner)

@@ -1,6 +1,6 @@
-import test_tabs { BrowserTab, css, open_blank_tab, wait }
+import test_tabs { BrowserTab, css, wait }
 import ./maker { Maker, make }
-import ./player { link_to, listed, open, picture, pull, score }
+import ./player { link_to, listed, open, phone, picture, pull, score }
 import ./rules/layout { Piece }
 import ./rules/routes
 import ./rules/samples { at, copy_of, three_children }
@@ -128,11 +128,7 @@ test "a statue that's removed, or whose coming is undone, is no longer the chose
 
 test "on a phone, a shore is changed, played and put back by touch alone" {
   set_time_limit(120s)
-  tab = open_blank_tab()
-  tab.add_touch_screen()
-  tab.resize(390, 800)
-  tab.set_frame_rate(4)
-  tab.visit("/?shore=3")
+  tab = open("/?shore=3", device: phone)
   maker = Maker { tab, number: 3 }
   for button in ["Shores", "Make a shore", "Rocks"] { tab.tap(button) }
   (near, rock) = (maker.pixel(6, 8), maker.pixel(5, 5))
