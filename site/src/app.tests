@@ -1,5 +1,5 @@
 import test_tabs { css, wait }
-import ./player { message, open, picture, pull, score }
+import ./player { message, open, picture, press, pull, score }
 
 with test_tabs
 
@@ -47,9 +47,7 @@ test "starting over by mistake can be undone" {
 
 test "keys that come faster than the statues move all count, and none after the win" {
   tab = open("/")
-  for key in ["left", "left", "z", "right", "z", "y", "left", "right", "right", "left", "h"] {
-    tab.press(key)
-  }
+  press(tab, "LLzRzyLRRLh")
 
   expect score(tab) == "5 pulls, par 5 · 2 of 2 home"
   expect message(tab) == "Every statue is home, and facing inland."

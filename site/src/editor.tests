@@ -1,6 +1,6 @@
 import test_tabs { BoundingBox, BrowserTab, becomes_true, css, role, wait }
 import ./maker { Maker, make }
-import ./player { link_to, listed, open, picture, pull, score }
+import ./player { link_to, listed, open, picture, press, pull, score }
 import ./rules/samples { at, copy_of, cove }
 import ./words
 
@@ -53,7 +53,7 @@ test "the editor copies the shore's start, and neither it nor its keys touch the
   maker = make(tab, 1)
   expect picture(tab) == words.layout(copy_of(1))
   maker.switch_rock(2, 12)
-  for key in ["left", "right", "s", "z", "z", "h"] { tab.press(key) }
+  press(tab, "LRszzh")
   tab.click("Close editor")
   expect picture(tab) == before and tab.stored(:local, "game/1") == kept
   expect tab.address() == "/?shore=1" and tab.stored_keys(:local) == ["draft", "game/1"]
@@ -71,9 +71,9 @@ test "no answer is shown for an older layout, and the draft can't be played unti
       shown == own or (shown == "Finding the par…" and tab.is_disabled("Play"))
     },
     () => {
-      for key in ["z", "y", "z", "y"] { tab.press(key) }
+      press(tab, "zyzy")
       wait(1s)
-      for key in ["z", "y", "z"] { tab.press(key) }
+      press(tab, "zyz")
       wait(1s)
     },
   )

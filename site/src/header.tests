@@ -1,10 +1,9 @@
 // The header lies on the picture, so these see that it's clear of all that's played with.
 import test_tabs { BrowserTab, css, wait }
 import ./maker { make }
-import ./player { Device, camera_on, field_of, link_to, open, score }
+import ./player { Device, camera_on, field_of, link_to, open, press, score }
 import ./rules/atlas
 import ./rules/design { Name }
-import ./rules/routes
 import ./rules/samples { copy_of }
 import ./scene/space { Vector }
 
@@ -41,7 +40,7 @@ test "on a narrow phone, the header is clear of the field, and each of its butto
   (number, address) =
     each((77, "/?shore=77"), (12, link_to(copy_of(12), name: "The Long Way Round by the Bays")))
   tab = open(address, device: touch_screen)
-  for side in routes.pulls("LLRRLLRRRR") { tab.press(side.name) }
+  press(tab, "LLRRLLRRRR")
   expect number != 77 or score(tab).starts_with("10 pulls,")
   for (width, height) in [(320, 480), (320, 568), (360, 560), (360, 640)] {
     tab.resize(width, height)

@@ -2,7 +2,7 @@
 import json
 import random
 import test_tabs { BrowserTab, css, wait }
-import ./player { Device, link_to_position, message, open, picture, score }
+import ./player { Device, link_to_position, message, open, picture, press, score }
 import ./rules/progress { Progress }
 import ./rules/routes
 import ./rules/session { Model, Step }
@@ -25,18 +25,22 @@ fn open_mirror(first: tour.Number) -> Mirror {
   Mirror { tab, model: Model(first) }
 }
 
-table key_for(step: Step) -> Str {
-  :left       => "left"
-  :right      => "right"
-  :undo       => "z"
-  :redo       => "y"
-  :start_over => "s"
+// What the model takes each of the page's keys to mean.
+fn step_for(letter: Char) -> Step {
+  match letter {
+    'L' => :left
+    'R' => :right
+    'z' => :undo
+    'y' => :redo
+    's' => :start_over
+    else => panic("that letter isn't a step")
+  }
 }
 
-fn Mirror.step(edit self, step: Step) {
-  @tab.press(key_for(step))
+fn Mirror.step(edit self, letter: Char) {
+  press(@tab, "{letter}")
   before = @model.pulls
-  @model.step(step)
+  @model.step(step_for(letter))
   if @model.pulls != before {
     @is_shared = false
     @keep_game()
@@ -55,18 +59,8 @@ fn Mirror.keep_game(edit self) {
   @games[@model.number] = if @model.game().is_won() { [] } else { @model.pulls }
 }
 
-// L and R are the ropes, and Z, Y and S are the keys for undo, redo and starting over.
 fn Mirror.steps(edit self, letters: Str) {
-  for letter in letters.bytes {
-    @step(match letter {
-      'L' => :left
-      'R' => :right
-      'Z' => :undo
-      'Y' => :redo
-      'S' => :start_over
-      else => panic("that letter isn't a step")
-    })
-  }
+  for letter in letters.chars { @step(letter) }
 }
 
 // Does whatever the page's words say, until the game is won.
@@ -77,7 +71,7 @@ fn Mirror.follow_hints(edit self) {
     advice = message(@tab)
     @steps(
       if advice.starts_with("Undo") {
-        "Z"
+        "z"
       } else if advice.starts_with("Pull left") {
         "L"
       } else {
@@ -151,21 +145,21 @@ fn Mirror.compare_warning(self) {
 test "the saved best counts only the pulls that stand, through undo, redo and starting over" {
   set_time_limit(120s)
   var mirror = open_mirror(1)
-  mirror.steps("RRSLRRRRRRRLLZRSZRZY")
+  mirror.steps("RRsLRRRRRRRLLzRszRzy")
   expect mirror.bests.get(1) == 11
-  mirror.steps("SZZYYLRRZLZYRR")
+  mirror.steps("szzyyLRRzLzyRR")
   expect mirror.bests.get(1) == 5
 }
 
 test "the hints lead out of a wedged game, and nothing is carried over to another shore" {
   set_time_limit(120s)
   var mirror = open_mirror(3)
-  mirror.steps("LLLRRSZ")
+  mirror.steps("LLLRRsz")
   expect mirror.model.game().is_wedged()
   mirror.follow_hints()
-  mirror.steps("Z")
+  mirror.steps("z")
   mirror.choose(7)
-  mirror.steps("YZLRSZ")
+  mirror.steps("yzLRsz")
   mirror.follow_hints()
   expect mirror.bests.size == 2
 }
@@ -177,7 +171,7 @@ test "however two tabs play, leave and come back, each shore has the game that i
   shores: [tour.Number] = [1, 3, 4]
   for _ in 0..20 {
     for _ in 0..rng.below(5) {
-      mirror.steps(["L", "R", "LR", "RL", "Z", "Y", "S"][rng.below(7)])
+      mirror.steps(["L", "R", "LR", "RL", "z", "y", "s"][rng.below(7)])
     }
 
     match rng.below(6) {
@@ -199,7 +193,7 @@ test "however two tabs play and open links, a shared position warns just while i
     mirror.open_position(1, ["L", "LR", "LRL", "LRLRR"][rng.below(4)])
     for _ in 0..1 + rng.below(3) {
       mirror.swap_tabs(edit other)
-      mirror.steps(["", "L", "R", "LR", "Z", "Y", "S"][rng.below(7)])
+      mirror.steps(["", "L", "R", "LR", "z", "y", "s"][rng.below(7)])
       if rng.below(2) == 0 and not mirror.model.is_at_a_dead_end() {
         mirror.tab.press("h")
         mirror.compare()
@@ -217,7 +211,7 @@ test "whatever a tab is showing, choosing its shore gives the game that's kept" 
     match rng.below(5) {
       0 => mirror.open_position(1, ["L", "LRL", "LRLRR"][rng.below(3)])
       1 => mirror.follow_hints()
-      else => mirror.steps(["L", "LR", "RLZ", "Z", "S"][rng.below(5)])
+      else => mirror.steps(["L", "LR", "RLz", "z", "s"][rng.below(5)])
     }
 
     if rng.below(2) == 0 { mirror.swap_tabs(edit other) }
@@ -232,11 +226,11 @@ test "on one shore the last change is kept, and a step that changes nothing isn'
   mirror.swap_tabs(edit other)
 
   // At the start of this shore, a left pull moves nobody.
-  mirror.steps("LZYS")
+  mirror.steps("Lzys")
   mirror.reload()
   mirror.steps("R")
   mirror.swap_tabs(edit other)
-  mirror.steps("Z")
+  mirror.steps("z")
   mirror.swap_tabs(edit other)
   mirror.choose(1)
   mirror.choose(4)
@@ -246,7 +240,7 @@ test "on one shore the last change is kept, and a step that changes nothing isn'
 test "a shore that's left won opens at its start, however the win came to stand" {
   set_time_limit(120s)
   var mirror = open_mirror(1)
-  for ending in ["", "ZY", "SZ"] {
+  for ending in ["", "zy", "sz"] {
     mirror.steps("LRLRR{ending}")
     mirror.reload()
     expect mirror.model.pulls == [] and mirror.bests.get(1) == 5
@@ -271,8 +265,8 @@ test "the page says that a game is wedged just while it's lost, on the way in, a
     mirror.steps(if side == :left { "L" } else { "R" })
   }
 
-  mirror.steps("ZYLRSZ")
+  mirror.steps("zyLRsz")
   mirror.choose(1)
   mirror.choose(chosen)
-  mirror.steps("ZZZ")
+  mirror.steps("zzz")
 }

@@ -48,6 +48,17 @@ pub fn link_to_position(number: atlas.Number, letters: Str) -> Text {
   "/?p={position_link.write(:numbered(number), game) else panic("that game can't be sent")}"
 }
 
+// L and R are the ropes, and any other letter is its own key. This doesn't wait for the statues.
+pub fn press(tab: BrowserTab, letters: Str) {
+  for letter in letters.chars {
+    tab.press(match letter {
+      'L' => "left"
+      'R' => "right"
+      else => "{letter}"
+    })
+  }
+}
+
 // Clicks the ropes that some letters stand for, and waits until the statues are still.
 pub fn pull(tab: BrowserTab, letters: Str) {
   for side in routes.pulls(letters) { tab.click("Pull {side.name}") }

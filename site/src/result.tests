@@ -1,6 +1,5 @@
 import test_tabs { BoundingBox, BrowserTab, css }
-import ./player { camera_on, field_of, open, pull, score }
-import ./rules/routes
+import ./player { camera_on, field_of, open, press, pull, score }
 import ./scene/space { Vector, base_of, bounds_of }
 
 with test_tabs
@@ -85,7 +84,7 @@ test "in any window and either view, the result covers no statue, platform or co
   tab = open("/?shore={number}")
   tab.set_reduced_motion(true)
   if is_overhead { tab.press("v") }
-  for side in routes.pulls(letters) { tab.press(side.name) }
+  press(tab, letters)
   for width in [320, 390, 539, 540, 568, 620, 900, 1099, 1100, 1920] {
     for height in [256, 320, 480, 800] {
       tab.resize(width, height)

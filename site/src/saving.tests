@@ -1,5 +1,5 @@
 import test_tabs { BrowserTab, css, role }
-import ./player { cove_address, listed, open, pull, score }
+import ./player { cove_address, listed, open, press, pull, score }
 
 with test_tabs
 
@@ -48,17 +48,6 @@ test "a made shore's best that couldn't be saved outlasts another tab's listing,
   first.click(css(".tile strong", text: "Cove"))
   expect score(first).starts_with("0 pulls,") and notices(first) == 0
   expect listed(second) == ["Cove best 7, par 7"]
-}
-
-// L and R are the ropes, and any other letter is its own key.
-fn press(tab: BrowserTab, letters: Str) {
-  for letter in letters.chars {
-    tab.press(match letter {
-      'L' => "left"
-      'R' => "right"
-      else => "{letter}"
-    })
-  }
 }
 
 type Notice = unseen | showing | dismissed

@@ -1,6 +1,6 @@
 // Playing from a shared position, which these reach by its link.
 import test_tabs { css, wait }
-import ./player { choose, link_to_position, message, open, picture, pull, score }
+import ./player { choose, link_to_position, message, open, picture, press, pull, score }
 
 with test_tabs
 
@@ -46,7 +46,7 @@ test "a game of the player's own is only replaced once they change the shared on
   tab.visit(link_to_position(4, "RRR"))
   wait(1s)
   expect score(tab).starts_with("3 pulls,") and message(tab) == warning
-  for idle in ["y", "h"] { tab.press(idle) }
+  press(tab, "yh")
   onlooker.reload()
   expect score(onlooker).starts_with("1 pull,")
 

@@ -1,6 +1,6 @@
 import random
 import test_tabs { BrowserTab, css, open_blank_tab, role, wait }
-import ./player { message, open, picture, pull, score }
+import ./player { message, open, picture, press, pull, score }
 import ./rules/routes
 import ./words
 
@@ -11,7 +11,7 @@ test "the whole tour can be played from end to end, for every star" {
   tab = open("/")
   for number in 1..=tour.count {
     expect tab.texts(css("h1")) == ["{number}. {tour.shore(number).name}"]
-    for side in routes.pulls(routes.best(number)) { tab.press(side.name) }
+    press(tab, routes.best(number))
     wait(6s)
     expect tab.texts(css(".result p"))
       == ["Home in {tour.par(number)} pulls. It can't be done in fewer."]
@@ -35,7 +35,7 @@ test "the result waits for the last statue to land, and goes if the win is undon
 test "someone who asks for less motion isn't kept waiting" {
   tab = open("/")
   tab.set_reduced_motion(true)
-  for side in routes.pulls(routes.best(1)) { tab.press(side.name) }
+  press(tab, routes.best(1))
   expect tab.is_visible("Next shore")
 }
 
@@ -96,7 +96,7 @@ test "however a shore was reached, its address leads to it, whatever has been wo
   tab.visit(address)
   expect_address_leads_back(tab, "3. The Stumbling Stone")
 
-  for side in routes.pulls(routes.best(3)) { tab.press(side.name) }
+  press(tab, routes.best(3))
   wait(4s)
   expect_address_leads_back(tab, "3. The Stumbling Stone")
   tab.click("Next shore")
@@ -109,8 +109,8 @@ test "however a shore was reached, its address leads to it, whatever has been wo
 test "wins in two tabs that are open at once are both kept" {
   (first, second) = (open("/?shore=1"), open("/?shore=2"))
   for i in 0..5 {
-    first.press(routes.pulls(routes.best(1))[i].name)
-    second.press(routes.pulls(routes.best(2))[i].name)
+    press(first, routes.best(1)[i..i + 1])
+    press(second, routes.best(2)[i..i + 1])
   }
 
   first.click("Shores")

@@ -1,6 +1,6 @@
 // These read the canvas back. The places in them are worked out by hand from the shores' maps.
 import test_tabs { BoundingBox, BrowserTab, TestColor, css, wait }
-import ./player { Device, camera_on, field_of, open, pull, score }
+import ./player { Device, camera_on, field_of, open, press, pull, score }
 import ./rules/atlas
 import ./rules/board { Board }
 import ./rules/routes
@@ -130,7 +130,7 @@ test "pressing a landing mark makes its pull, once, and pressing bare ground doe
 test "pressing the tip of a mark pulls its rope, though it's inside the other rope's outline" {
   view = look_at(10, true)
   view.tab.set_reduced_motion(true)
-  for key in ["right", "right", "left"] { view.tab.press(key) }
+  press(view.tab, "RRL")
   wait(200ms)
 
   // The Child's mark R lies where a rock stops the Elder from landing to the left.

@@ -1,5 +1,5 @@
 import test_tabs { wait }
-import ./player { choose, message, open, pull }
+import ./player { choose, message, open, press, pull }
 
 with test_tabs
 
@@ -38,7 +38,7 @@ test "a dead end that's left before it has been noticed is never reported" {
   always(
     () => message(tab) != wedged,
     () => {
-      for key in ["left", "left", "z", "left", "s"] { tab.press(key) }
+      press(tab, "LLzLs")
       wait(2s)
     },
   )

@@ -1,6 +1,6 @@
 import test_tabs { BrowserTab, css, wait }
 import ./maker { Maker, make }
-import ./player { link_to, listed, open, phone, picture, pull, score }
+import ./player { link_to, listed, open, phone, picture, press, pull, score }
 import ./rules/layout { Piece }
 import ./rules/routes
 import ./rules/samples { at, copy_of, three_children }
@@ -174,7 +174,7 @@ test "a shore is changed, played and put back by keyboard alone" {
   for letters in ["LLLRRRRLLLLRLLLR", "LLRLLL"] {
     expect maker.par() == "Par {letters.size}"
     tab_to(tab, "Play")
-    for side in routes.pulls(letters) { tab.press(side.name) }
+    press(tab, letters)
     expect score(tab).ends_with("2 of 2 home")
     tab_to(tab, "Back to the draft")
     tab.press("z")
