@@ -1,4 +1,5 @@
 import test_tabs { BoundingBox, BrowserTab, becomes_true, css, role, wait }
+import ./geometry { expect_no_overlap }
 import ./maker { Maker, make }
 import ./player { link_to, listed, open, picture, press, pull, score }
 import ./rules/samples { at, copy_of, cove }
@@ -257,7 +258,7 @@ test "in any window, the editor's controls are clear of each other and of the fi
     }
 
     boxes = [field] + tab.bounding_boxes(css("input, select, button, .score, .message"))
-    for i, box in boxes { expect not boxes[..i].any(other => other.overlaps(box)) }
+    expect_no_overlap(boxes)
     expect not tab.overflows_horizontally(css("html, .panel"))
     if height >= 800 { expect boxes.all(box => box.y + box.height <= F64(height)) }
   }

@@ -1,7 +1,8 @@
 // The header lies on the picture, so these see that it's clear of all that's played with.
 import test_tabs { BrowserTab, css, wait }
+import ./geometry { camera_on, expect_no_overlap, field_of, forty_windows }
 import ./maker { make }
-import ./player { Device, camera_on, field_of, link_to, open, press, score }
+import ./player { Device, link_to, open, press, score }
 import ./rules/atlas
 import ./rules/design { Name }
 import ./rules/samples { copy_of }
@@ -62,17 +63,13 @@ test "on a narrow phone, the header is clear of the field, and each of its butto
 
 fn expect_header_is_clear_in_any_window(tab: BrowserTab, number: atlas.Number, is_overhead: Bool) {
   if is_overhead { tab.press("v") }
-  for width in [320, 390, 480, 539, 540, 568, 619, 620, 760, 900] {
-    for height in [256, 320, 480, 640] {
-      tab.resize(width, height)
-      expect_header_is_clear(tab, number, is_overhead)
-      expect_buttons_suit_a_finger(tab, width)
-      expect camera_on(tab, field_of(number).bounds, is_overhead).scale >= 11.0
-
-      boxes = tab.bounding_boxes(css(".stage h1, .score, nav button"))
-      for i, box in boxes { expect not boxes[..i].any(other => other.overlaps(box)) }
-      expect not tab.overflows_horizontally(css("html, .stage h1"))
-    }
+  for (width, height) in forty_windows() {
+    tab.resize(width, height)
+    expect_header_is_clear(tab, number, is_overhead)
+    expect_buttons_suit_a_finger(tab, width)
+    expect camera_on(tab, field_of(number).bounds, is_overhead).scale >= 11.0
+    expect_no_overlap(tab.bounding_boxes(css(".stage h1, .score, nav button")))
+    expect not tab.overflows_horizontally(css("html, .stage h1"))
   }
 }
 

@@ -1,5 +1,6 @@
 // Playing a made shore, which these reach by its link.
 import test_tabs { css, wait }
+import ./geometry { expect_no_overlap }
 import ./player { link_to, message, open, picture, pull, score }
 import ./rules/layout { Layout, Pair, Piece }
 import ./rules/placing
@@ -73,7 +74,7 @@ test "the longest name is shown whole, clear of the field and the controls" {
   for width in [320, 390, 539, 540, 620, 900, 1299, 1300] {
     tab.resize(width, 600)
     boxes = tab.bounding_boxes(css("h1, .score, button"))
-    for i, box in boxes { expect not boxes[..i].any(other => other.overlaps(box)) }
+    expect_no_overlap(boxes)
     expect boxes[0].y + boxes[0].height <= 66.0
     expect not tab.overflows_horizontally(css("html, h1"))
   }

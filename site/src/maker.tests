@@ -1,8 +1,8 @@
 // What the editor's tests do and read, as someone who makes a shore would.
 import test_tabs { BrowserTab, becomes_true, css }
-import ./player { camera_on, field_of }
+import ./geometry { camera_on, field_of, pixel_at }
 import ./rules/atlas
-import ./scene/space { Pixel, Vector }
+import ./scene/space { Pixel }
 
 pub data Maker { tab: BrowserTab, number: atlas.Number }
 
@@ -15,8 +15,7 @@ pub fn make(tab: BrowserTab, number: atlas.Number) -> Maker {
 
 // Where a place is on the canvas, in the usual view. `z` is a height above it.
 pub fn Maker.pixel(self, row: Int, column: Int, z: F64 = 0.0) -> Pixel {
-  camera = camera_on(@tab, field_of(@number).bounds, false)
-  camera.project(Vector { x: F64(column - 1) / 2.0, y: F64(row - 1) * 0.866, z })
+  pixel_at(camera_on(@tab, field_of(@number).bounds, false), F64(row), F64(column), z: z)
 }
 
 pub fn Maker.point_at(self, row: Int, column: Int, z: F64 = 0.0) {

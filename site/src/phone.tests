@@ -1,7 +1,8 @@
 // Sending a position and opening Shores at 390 by 800, by touch alone.
 import test_tabs { BrowserTab, css, role, wait }
+import ./geometry { camera_on, expect_no_overlap, expect_ring_is_whole, field_of }
 import ./maker { Maker }
-import ./player { Device, camera_on, field_of, link_to, message, open, phone, picture, score }
+import ./player { Device, link_to, message, open, phone, picture, score }
 import ./rules/routes
 import ./rules/samples { cove }
 
@@ -15,20 +16,14 @@ fn tap_ropes(tab: BrowserTab, letters: Str) {
 // Both the shores that these play have shore 1's ring.
 fn expect_nothing_is_cut_off(tab: BrowserTab) {
   boxes = tab.bounding_boxes(css(".stage button, .deck button"))
-  for i, box in boxes {
-    expect not boxes[..i].any(other => other.overlaps(box))
+  expect_no_overlap(boxes)
+  for box in boxes {
     expect box.x >= 0.0 and box.x + box.width <= 390.0
     expect box.y >= 0.0 and box.y + box.height <= 800.0
   }
 
-  (field, canvas) = (field_of(1), tab.bounding_box(css("canvas")))
-  camera = camera_on(tab, field.bounds, false)
-  for rock in field.edge_rocks {
-    for corner in rock.solid.faces.flat_map(face => face.corners) {
-      pixel = camera.project(corner)
-      expect 0.0 < pixel.x < 390.0 and 94.0 < pixel.y < canvas.height
-    }
-  }
+  field = field_of(1)
+  expect_ring_is_whole(field, camera_on(tab, field.bounds, false), phone.width)
 }
 
 // Opens the link that a button copies on another phone, which has nothing saved.

@@ -5,12 +5,8 @@ import ./rules/design { Design, Name }
 import ./rules/layout { Layout }
 import ./rules/link
 import ./rules/position_link
-import ./rules/ring { Ring }
 import ./rules/routes
 import ./rules/tour
-import ./scene/camera { Camera }
-import ./scene/field { Field }
-import ./scene/space { Bounds }
 
 // The made shore Cove, whose par is 7.
 pub const cove_query = "made=AQACAQQJDQECBAQWJw5Db3Zl72268367"
@@ -68,16 +64,6 @@ pub fn pull(tab: BrowserTab, letters: Str) {
 pub fn choose(tab: BrowserTab, number: tour.Number) {
   tab.click("Shores")
   tab.click(css(".tile strong", text: tour.shore(number).name))
-}
-
-pub fn field_of(number: atlas.Number) -> Field {
-  Field(Ring.round(number), atlas.shore(number).game.board.ground)
-}
-
-pub fn camera_on(tab: BrowserTab, ground: Bounds, is_overhead: Bool) -> Camera {
-  (canvas, header) = (tab.bounding_box(css("canvas")), tab.bounding_box(css(".stage > header")))
-  overhead = if is_overhead { 1.0 } else { 0.0 }
-  Camera.fitting(ground, canvas.width, canvas.height, header.height, overhead)
 }
 
 pub fn score(tab: BrowserTab) -> Text { tab.texts(css(".score > *")).join(", ") }

@@ -1,5 +1,6 @@
 import test_tabs { BoundingBox, BrowserTab, css }
-import ./player { camera_on, field_of, open, press, pull, score }
+import ./geometry { camera_on, expect_no_overlap, field_of }
+import ./player { open, press, pull, score }
 import ./scene/space { Vector, base_of, bounds_of }
 
 with test_tabs
@@ -61,8 +62,8 @@ test "the result offers the next shore, except after the last of the twelve and 
 
 fn expect_result_is_in_reach(tab: BrowserTab, width: Int, height: Int) {
   boxes = tab.bounding_boxes(css(".result h2, .result p, .result button, .deck button"))
-  for i, box in boxes {
-    expect not boxes[..i].any(other => other.overlaps(box))
+  expect_no_overlap(boxes)
+  for box in boxes {
     expect box.x >= 0.0 and box.x + box.width <= F64(width)
 
     // A shorter window scrolls, as it does during play.

@@ -1,6 +1,10 @@
-// These read the canvas back. The places in them are worked out by hand from the shores' maps.
+// These read the canvas back. The places in them are worked out by hand from the shores' maps,
+// and each is a row and then a column, counting from 1.
 import test_tabs { BoundingBox, BrowserTab, TestColor, css, wait }
-import ./player { Device, camera_on, field_of, open, press, pull, score }
+import ./geometry {
+  camera_on, expect_no_overlap, expect_ring_is_whole, field_of, forty_windows, pixel_at,
+}
+import ./player { Device, open, press, pull, score }
 import ./rules/atlas
 import ./rules/board { Board }
 import ./rules/routes
@@ -22,24 +26,19 @@ fn look_at(number: atlas.Number, is_overhead: Bool, device: Device = desktop) ->
   Viewer { tab, camera: camera_on(tab, field_of(number).bounds, is_overhead) }
 }
 
-// The column and the row are those of a character in the map, counting from 0.
-fn Viewer.pixel(self, column: F64, row: F64, z: F64 = 0.0) -> Pixel {
-  @camera.project(Vector { x: column / 2.0, y: row * 0.866, z })
-}
-
-fn Viewer.color(self, column: F64, row: F64, z: F64 = 0.0) -> TestColor {
-  pixel = @pixel(column, row, z: z)
+fn Viewer.color(self, row: F64, column: F64, z: F64 = 0.0) -> TestColor {
+  pixel = pixel_at(@camera, row, column, z: z)
   @tab.color_at(css("canvas"), pixel.x, pixel.y)
 }
 
 // Which rope's color shows at about the height of a peg or a cross, if either does.
-fn Viewer.rope_color(self, column: F64, row: F64, z: F64 = 0.15) -> Side? {
-  TestColor { r, g, b, .. } = @color(column, row, z: z)
+fn Viewer.rope_color(self, row: F64, column: F64, z: F64 = 0.15) -> Side? {
+  TestColor { r, g, b, .. } = @color(row, column, z: z)
   if r > 2 * g and r > 3 * b { :left } else if b > 3 * r and b > g { :right } else { none }
 }
 
-fn Viewer.click(self, column: F64, row: F64) {
-  pixel = @pixel(column, row)
+fn Viewer.click(self, row: F64, column: F64) {
+  pixel = pixel_at(@camera, row, column)
   @tab.point_at(css("canvas"), pixel.x, pixel.y)
   @tab.pointer_down()
   @tab.pointer_up()
@@ -47,84 +46,84 @@ fn Viewer.click(self, column: F64, row: F64) {
 
 test "the pivot's peg stays on its grid point all through a pull, and the other peg strides" {
   view = look_at(1, true)
-  expect view.rope_color(9.0, 1.0) == Side.left and view.rope_color(7.0, 3.0) == Side.right
+  expect view.rope_color(2.0, 10.0) == Side.left and view.rope_color(4.0, 8.0) == Side.right
   view.tab.click("Pull right")
   for _ in 0..8 {
     wait(100ms)
-    expect view.rope_color(7.0, 3.0) == Side.right
+    expect view.rope_color(4.0, 8.0) == Side.right
   }
 
-  expect view.rope_color(11.0, 3.0) == Side.left and view.rope_color(9.0, 1.0) is none
+  expect view.rope_color(4.0, 12.0) == Side.left and view.rope_color(2.0, 10.0) is none
   view.tab.click("Undo")
   wait(1s)
-  expect view.rope_color(9.0, 1.0) == Side.left
+  expect view.rope_color(2.0, 10.0) == Side.left
 }
 
 test "rocks, open ground and platforms are drawn where the map has them" {
   view = look_at(5, true)
 
   // This is beside its cross.
-  expect view.color(4.0, 4.0).r < 150 and view.color(9.35, 5.0).r < 150
-  expect view.color(8.0, 0.0).r > 170 and view.color(5.0, 5.0).r > 170
-  expect view.color(1.0, 2.3).b > 200 and view.color(7.0, 0.4).b < 160
+  expect view.color(5.0, 5.0).r < 150 and view.color(6.0, 10.35).r < 150
+  expect view.color(1.0, 9.0).r > 170 and view.color(6.0, 6.0).r > 170
+  expect view.color(3.3, 2.0).b > 200 and view.color(1.4, 8.0).b < 160
 }
 
 test "a platform's curb turns gold once it's filled" {
   view = look_at(1, false)
-  expect view.color(18.1, 4.05).r < 120
+  expect view.color(5.05, 19.1).r < 120
   pull(view.tab, "LRLRR")
-  expect view.color(18.1, 4.05) == TestColor { r: 255, g: 211, b: 77, a: 255 }
+  expect view.color(5.05, 19.1) == TestColor { r: 255, g: 211, b: 77, a: 255 }
 }
 
 test "a cross in the rope's color marks the rock that a pull would meet" {
   view = look_at(5, true)
-  expect view.rope_color(8.6, 5.0) == Side.left and view.rope_color(3.6, 4.0) is none
+  expect view.rope_color(6.0, 9.6) == Side.left and view.rope_color(5.0, 4.6) is none
 }
 
 test "each landing mark has its rope's color, and pointing at a rope shades its swing" {
   view = look_at(1, true)
-  expect view.rope_color(12.6, 1.15, z: 0.0) == Side.left
-  expect view.rope_color(9.0, 4.7, z: 0.0) == Side.right
+  expect view.rope_color(2.15, 13.6, z: 0.0) == Side.left
+  expect view.rope_color(5.7, 10.0, z: 0.0) == Side.right
 
   // This is just outside the right landing, where its swing bulges.
-  bare = view.color(10.3, 4.05)
+  bare = view.color(5.05, 11.3)
   view.tab.hover("Pull right")
   wait(300ms)
-  expect view.color(10.3, 4.05).r < bare.r - 20
+  expect view.color(5.05, 11.3).r < bare.r - 20
 }
 
 test "a landing that a rock blocks isn't shown as a place to go" {
   view = look_at(5, true)
-  expect view.rope_color(8.0, 5.7, z: 0.0) is none
-    and view.rope_color(4.4, 2.15, z: 0.0) == Side.right
+  expect view.rope_color(6.7, 9.0, z: 0.0) is none
+    and view.rope_color(3.15, 5.4, z: 0.0) == Side.right
 }
 
 test "the rocks are painted afresh for the next shore, though its field is the same size" {
   view = look_at(4, true)
-  expect view.color(0.0, 4.0).r < 150
+  expect view.color(5.0, 1.0).r < 150
   view.tab.click("Shores")
   view.tab.click(css(".tile strong", text: "Two Stones"))
   wait(300ms)
-  expect view.color(0.0, 4.0).r > 170
+  expect view.color(5.0, 1.0).r > 170
 }
 
 test "a statue's eyes open only on its platform" {
   view = look_at(1, false)
   pull(view.tab, "R")
-  expect view.color(9.2, 4.0, z: 1.76).r < 120
+  expect view.color(5.0, 10.2, z: 1.76).r < 120
   view.tab.click("Start over")
   pull(view.tab, "LRLRR")
-  expect view.color(17.2, 4.0, z: 1.76).r > 220
+  expect view.color(5.0, 18.2, z: 1.76).r > 220
 }
 
 test "pressing a landing mark makes its pull, once, and pressing bare ground does nothing" {
   view = look_at(1, false)
-  view.click(16.0, 1.0)
+  view.click(2.0, 17.0)
   expect score(view.tab).starts_with("0 pulls,")
-  view.click(9.0, 3.7)
-  view.click(9.0, 3.7)
+  view.click(4.7, 10.0)
+  view.click(4.7, 10.0)
   wait(1s)
-  expect score(view.tab).starts_with("1 pull,") and view.rope_color(11.0, 3.0) == Side.left
+  expect score(view.tab).starts_with("1 pull,") and view.rope_color(4.0, 12.0) == Side.left
 }
 
 test "pressing the tip of a mark pulls its rope, though it's inside the other rope's outline" {
@@ -134,8 +133,8 @@ test "pressing the tip of a mark pulls its rope, though it's inside the other ro
   wait(200ms)
 
   // The Child's mark R lies where a rock stops the Elder from landing to the left.
-  expect view.rope_color(1.0, 5.3, z: 0.0) == Side.right
-  view.click(1.0, 5.3)
+  expect view.rope_color(6.3, 2.0, z: 0.0) == Side.right
+  view.click(6.3, 2.0)
   expect score(view.tab).starts_with("4 pulls,")
 }
 
@@ -154,18 +153,18 @@ fn Viewer.shows_letter(self, center: Pixel, side: Side) -> Bool {
 
 test "the Elder's R shows through it at the start of shore 12" {
   view = look_at(12, false, device: Device { ..desktop, width: 1280, height: 800 })
-  expect view.shows_letter(view.pixel(13.0, 5.0), :right)
+  expect view.shows_letter(pixel_at(view.camera, 6.0, 14.0), :right)
 }
 
 test "the Child's L shows through it at the start of shore 77, on a phone" {
   view = look_at(77, false, device: upright)
-  expect view.shows_letter(view.pixel(15.0, 3.67), :left)
+  expect view.shows_letter(pixel_at(view.camera, 4.67, 16.0), :left)
 }
 
 test "both statues show both pegs at the start of shore 1" {
   view = look_at(1, false)
-  expect view.rope_color(1.0, 1.0) == Side.left and view.rope_color(0.0, 2.0) == Side.right
-  expect view.rope_color(9.0, 1.0) == Side.left and view.rope_color(7.0, 3.0) == Side.right
+  expect view.rope_color(2.0, 2.0) == Side.left and view.rope_color(3.0, 1.0) == Side.right
+  expect view.rope_color(2.0, 10.0) == Side.left and view.rope_color(4.0, 8.0) == Side.right
 }
 
 // A rock, a cross or another mark may lie over some of an edge, but not over a third of it.
@@ -230,7 +229,7 @@ fn expect_field_is_clear(tab: BrowserTab, bounds: space.Bounds, is_from_above: B
   }
 
   boxes = [ground] + tab.bounding_boxes(css("h1, .score, button, .deck [role=status]"))
-  for i, box in boxes { expect not boxes[..i].any(other => other.overlaps(box)) }
+  expect_no_overlap(boxes)
   expect not tab.overflows_horizontally(css("html"))
 
   // This fails if something unseen would take a press on the row nearest the sea.
@@ -244,11 +243,9 @@ test "in any window, the field is large enough to read, and nothing covers it or
   bounds = field_of(number).bounds
   tab = open("/?shore={number}", device: Device { has_touch: each(false, true) })
   if is_from_above { tab.press("v") }
-  for width in [320, 390, 480, 539, 540, 568, 619, 620, 760, 900] {
-    for height in [256, 320, 480, 640] {
-      tab.resize(width, height)
-      expect_field_is_clear(tab, bounds, is_from_above)
-    }
+  for (width, height) in forty_windows() {
+    tab.resize(width, height)
+    expect_field_is_clear(tab, bounds, is_from_above)
   }
 }
 
@@ -265,16 +262,11 @@ fn Viewer.letter_height(self, center: Pixel, side: Side) -> F64 {
 // A capital is some seven tenths as tall as its type is set, so 11 pixels make one of 7.5 or more.
 test "on an upright phone, the ring's rocks are whole, and the Child's letters are 11 pixels" {
   set_time_limit(120s)
-  (number, side, column, row) = each((12, Side.right, 23.0, 4.33), (77, :left, 15.0, 3.67))
+  (number, side, row, column) = each((12, Side.right, 5.33, 24.0), (77, :left, 4.67, 16.0))
   view = look_at(number, each(false, true), device: Device { ..upright, pixel_ratio: 2.0 })
-  for rock in field_of(number).edge_rocks {
-    for corner in rock.solid.faces.flat_map(face => face.corners) {
-      Pixel { x, y } = view.camera.project(corner)
-      expect 0.0 < x < 390.0 and 94.0 < y < view.camera.height
-    }
-  }
+  expect_ring_is_whole(field_of(number), view.camera, upright.width)
 
   // The westmost rocks are on the canvas, with bare earth beyond them.
-  expect view.color(-2.0, 2.0).r < 160 and view.color(-2.58, 2.0).r > 190
-  expect view.letter_height(view.pixel(column, row), side) >= 7.5
+  expect view.color(3.0, -1.0).r < 160 and view.color(3.0, -1.58).r > 190
+  expect view.letter_height(pixel_at(view.camera, row, column), side) >= 7.5
 }
