@@ -18,6 +18,18 @@ test "the page opens on the first shore, and a pull pivots both statues" {
     ].join(" ")
 }
 
+test "README.md's example runs as it's shown" {
+  set_time_limit(120s)
+  tab = open("/?shore=1")
+  press(tab, "LRLRR")
+  wait(3s)
+  expect tab.texts(css(".result p")) == ["Home in 5 pulls. It can't be done in fewer."]
+  tab.visit("/?p=s4.RR.02a85150")
+  expect tab.texts(css("h1")) == ["4. Elbow Room"] and score(tab).starts_with("2 pulls,")
+  press(tab, "h")
+  expect message(tab) == "Pull right. You can finish in 5 pulls."
+}
+
 test "undo and redo step through the pulls, and a new pull ends what could be redone" {
   tab = open("/")
   pull(tab, "L")
